@@ -1,0 +1,63 @@
+// The C side of core.stet. It only converts values, and leaves every rule to legacy/.
+// files: legacy
+// cc: -Ilegacy legacy/race.c
+#include <stdlib.h>
+#include "race.h"
+#include "stet.h"
+
+struct Race { struct race race; };
+
+static void *allocate(size_t size) {
+  void *memory = malloc(size);
+  if (!memory) abort();
+  return memory;
+}
+
+static Abilities abilities_of(struct stats stats) {
+  return (Abilities){.speed = stats.speed, .grip = stats.grip, .aim = stats.aim};
+}
+
+// Setup's types keep the track and the lineup within the core's arrays.
+static void start_race(struct race *race, Setup setup) {
+  unsigned char track[MAX_TRACK];
+  for (size_t at = 0; at < setup.track.size; at++) track[at] = setup.track.data[at];
+  race_start(race, setup.seed, track, setup.track.size, setup.lineup.size);
+}
+
+static Progress progress_of(const struct race *race) {
+  Progress progress = {.draws = race->draws};
+  for (int lane = 0; lane < race->lanes; lane++) {
+    stet_push(&progress.standings, (Standing){
+      .position = race->pos[lane],
+      .place = race_place(race, lane),
+      .has_finished = race_finished(race, lane),
+    });
+  }
+  return progress;
+}
+
+static Abilities core_base_abilities(Animal animal) { return abilities_of(animal_stats[animal]); }
+
+static Race *core_Race_start(Setup setup) {
+  Race *self = allocate(sizeof *self);
+  start_race(&self->race, setup);
+  return self;
+}
+
+static void core_free_Race(Race *self) { free(self); }
+
+static int64_t core_Race_draw(Race *self) { return race_rand(&self->race); }
+
+static PickupOrNone core_Race_act(Race *self, int64_t lane, Move move, uint16_t aim) {
+  struct pickup pickup = race_act(&self->race, lane, move, aim);
+  if (pickup.lane == NOBODY) return (PickupOrNone){.is_some = false};
+  return (PickupOrNone){.is_some = true, .value = {.lane = pickup.lane, .effect = pickup.fx}};
+}
+
+static EffectOrNone core_Race_step(Race *self, int64_t lane, Move move, uint16_t speed) {
+  int effect = race_step(&self->race, lane, move, speed);
+  if (effect == FX_NONE) return (EffectOrNone){.is_some = false};
+  return (EffectOrNone){.is_some = true, .value = effect};
+}
+
+static Progress core_Race_progress(Race *self) { return progress_of(&self->race); }

@@ -1,0 +1,28 @@
+// The old game core in legacy/. core.c answers the port.
+
+import ./game { Abilities, Animal, Draw, Effect, Lane, Move, Setup }
+
+// The part of the core that's kept: the track, movement and random numbers. It knows nothing of how
+// effects work.
+pub foreign type Race
+
+pub data Pickup { lane: Lane, effect: Effect }
+pub data Standing { position: Size, place: Size, has_finished: Bool }
+
+// `draws` counts the random values since the race began, and `standings` is in the order of lanes.
+pub data Progress { draws: Size, standings: List<Standing> }
+
+pub port Core {
+  base_abilities(animal: Animal) readonly -> Abilities
+
+  Race.start(setup: Setup) -> Race
+  Race.draw(edit self) -> Draw
+
+  // The first half of a runner's turn, in which it drinks, throws and so on.
+  Race.act(edit self, lane: Lane, move: Move, aim: u16) -> Pickup?
+
+  // The second half, in which it moves. Returns the effect of the square that it lands on.
+  Race.step(edit self, lane: Lane, move: Move, speed: u16) -> Effect?
+
+  Race.progress(self) readonly -> Progress
+}

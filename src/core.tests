@@ -1,0 +1,58 @@
+import ./game { Square }
+
+// With seed 1, the generator gives 16838, 5758, 10113, 17515 and so on.
+fn setup_on(track: [Square], lineup: [Animal]) -> Setup {
+  Setup { seed: 1, track: copy track, lineup: copy lineup }
+}
+
+fn grass(length: Size) -> List<Square> { List.filled(length, Square.grass) }
+
+test "the generator is the C standard's sample, and counts its draws" {
+  var race = Race.start(setup_on(grass(10), [:hare]))
+  expect [race.draw(), race.draw(), race.draw(), race.draw()] == [16838, 5758, 10113, 17515]
+  expect race.progress().draws == 4
+}
+
+test "each animal has its own base abilities" {
+  expect Core.base_abilities(:hare) == Abilities { speed: 15, grip: 25, aim: 50 }
+  expect Core.base_abilities(:toad) == Abilities { speed: 12, grip: 80, aim: 90 }
+}
+
+test "a sprint goes further than a run, and any other move less far" {
+  (move, distance) = each((Move.run, 4), (:sprint, 5), (:drink, 2), (:throw, 2), (:guard, 2))
+  var race = Race.start(setup_on(grass(10), [:hare]))
+  expect race.step(0, move, 13) is none  // The die shows 3.
+  expect race.progress().standings[0].position == distance
+}
+
+test "a square gives its effect to a runner who lands on it, but not to one who stays" {
+  (square, effect) = each((Square.pad, Effect.haste), (:puddle, :mud), (:clover, :immunity))
+  var race = Race.start(setup_on(List.filled(10, square), [:hare]))
+  expect race.step(0, :run, 13) == effect
+  expect race.step(0, :guard, 0) is none
+}
+
+test "mud is thrown at the nearest runner ahead" {
+  var race = Race.start(setup_on(grass(20), [:hare, :fox, :goat]))
+  _ = race.step(1, :run, 30)
+  _ = race.step(2, :run, 10)
+  expect race.act(0, :throw, 100) == Pickup { lane: 2, effect: :mud }
+  expect race.act(0, :throw, 0) is none
+  expect race.act(1, :throw, 100) is none
+}
+
+test "an earlier finish beats a longer one, and a runner who has finished draws nothing" {
+  var race = Race.start(setup_on(grass(4), [:hare, :fox]))
+  for speed in [4, 40] {
+    _ = race.step(0, :run, u16(speed))
+    _ = race.step(1, :run, 16)
+  }
+
+  expect race.progress() == Progress {
+    draws: 3,
+    standings: [
+      Standing { position: 12, place: 2, has_finished: true },
+      Standing { position: 5, place: 1, has_finished: true },
+    ],
+  }
+}
