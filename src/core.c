@@ -1,11 +1,12 @@
 // The C side of core.stet. It only converts values, and leaves every rule to legacy/.
 // files: legacy
-// cc: -Ilegacy legacy/race.c
+// cc: -Ilegacy legacy/race.c legacy/effects.c
 #include <stdlib.h>
-#include "race.h"
+#include "effects.h"
 #include "stet.h"
 
 struct Race { struct race race; };
+struct OldGame { struct game game; };
 
 static void *allocate(size_t size) {
   void *memory = malloc(size);
@@ -61,3 +62,34 @@ static EffectOrNone core_Race_step(Race *self, int64_t lane, Move move, uint16_t
 }
 
 static Progress core_Race_progress(Race *self) { return progress_of(&self->race); }
+
+static OldGame *core_OldGame_start(Setup setup) {
+  OldGame *self = allocate(sizeof *self);
+  start_race(&self->game.race, setup);
+  for (size_t lane = 0; lane < setup.lineup.size; lane++) {
+    game_enter(&self->game, lane, setup.lineup.data[lane]);
+  }
+  return self;
+}
+
+static void core_free_OldGame(OldGame *self) { free(self); }
+
+static void core_OldGame_play(OldGame *self, MoveList moves) {
+  if (moves.size != (size_t)self->game.race.lanes) abort();
+  int codes[MAX_LANES];
+  for (size_t lane = 0; lane < moves.size; lane++) codes[lane] = moves.data[lane];
+  game_turn(&self->game, codes);
+}
+
+static Snapshot core_OldGame_snapshot(OldGame *self) {
+  Snapshot snapshot = {.progress = progress_of(&self->game.race)};
+  for (int lane = 0; lane < self->game.race.lanes; lane++) {
+    const struct runner *runner = &self->game.runners[lane];
+    Condition condition = {.abilities = abilities_of(runner->st)};
+    for (int effect = 0; effect < FX_COUNT; effect++) {
+      condition.statuses.data[effect] = (Status){.stacks = runner->n[effect], .turns_left = runner->t[effect]};
+    }
+    stet_push(&snapshot.conditions, condition);
+  }
+  return snapshot;
+}

@@ -1,16 +1,22 @@
-// The old game core in legacy/. core.c answers the port.
+// The old game core in legacy/. core.c answers the ports.
 
-import ./game { Abilities, Animal, Draw, Effect, Lane, Move, Setup }
+import ./game { Abilities, Animal, Condition, Draw, Effect, Lane, Move, Setup }
 
 // The part of the core that's kept: the track, movement and random numbers. It knows nothing of how
 // effects work.
 pub foreign type Race
+
+// The whole game as it shipped: a race of its own, and the effect rules that are being replaced.
+pub foreign type OldGame
 
 pub data Pickup { lane: Lane, effect: Effect }
 pub data Standing { position: Size, place: Size, has_finished: Bool }
 
 // `draws` counts the random values since the race began, and `standings` is in the order of lanes.
 pub data Progress { draws: Size, standings: List<Standing> }
+
+// One version of the game between two turns. `conditions` is in the order of lanes.
+pub data Snapshot { progress: Progress, conditions: List<Condition> }
 
 pub port Core {
   base_abilities(animal: Animal) readonly -> Abilities
@@ -25,4 +31,13 @@ pub port Core {
   Race.step(edit self, lane: Lane, move: Move, speed: u16) -> Effect?
 
   Race.progress(self) readonly -> Progress
+}
+
+pub port OldRules {
+  OldGame.start(setup: Setup) -> OldGame
+
+  // Plays one turn, with a move for each lane.
+  OldGame.play(edit self, moves: [Move])
+
+  OldGame.snapshot(self) readonly -> Snapshot
 }

@@ -56,3 +56,29 @@ test "an earlier finish beats a longer one, and a runner who has finished draws 
     ],
   }
 }
+
+// The condition of a hare who makes these moves alone, under the old rules.
+fn old_hare_after(track: [Square], moves: [Move]) -> Condition {
+  var old_game = OldGame.start(setup_on(track, [:hare]))
+  for move in moves { old_game.play([move]) }
+  old_game.snapshot().conditions[0]
+}
+
+test "in the old core, haste wears off and leaves fatigue, which wears off too" {
+  expect old_hare_after(grass(99), [:drink]).abilities.speed == 19
+  expect old_hare_after(grass(99), [:drink, :run, :run]).abilities
+    == Abilities { speed: 14, grip: 10, aim: 50 }
+  expect old_hare_after(grass(99), [:drink, :run, :run, :run, :run, :run, :run]).abilities
+    == Core.base_abilities(:hare)
+}
+
+test "the old core has a bug: a pad gives a fourth stack of haste" {
+  hare = old_hare_after(List.filled(99, Square.pad), [:drink, :drink])
+  expect hare.statuses[Int(Effect.haste)].stacks == 4
+}
+
+test "the old core has a bug: fatigue gives back more grip than it took" {
+  hare = old_hare_after(grass(250), List.filled(20, Move.sprint) + List.filled(5, Move.run))
+  expect hare.statuses.all(status => status.stacks == 0)
+  expect hare.abilities.grip == 30
+}

@@ -22,5 +22,14 @@ pub type Draw = Int where 0 <= it <= 32767
 // Grip is the chance in 100 of dodging mud, and aim is that of hitting with it.
 pub data Abilities { speed: u16, grip: u16, aim: u16 }
 
+// How much of one effect a runner has. Its stacks all end together.
+pub data Status { stacks: u8 = 0, turns_left: u8 = 0 }
+
+// One for each Effect, by position.
+pub type Statuses = [Status; 5]
+
+// All that the effect rules decide about one runner.
+pub data Condition { abilities: Abilities, statuses: Statuses }
+
 // All that's fixed before the first move.
 pub data Setup { seed: u32, track: Track, lineup: Lineup }
