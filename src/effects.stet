@@ -1,0 +1,143 @@
+// The new rules by which effects stack, cancel, trigger others and expire.
+//
+// Saved replays depend on when a random value is drawn, so each draw here matches one in
+// legacy/effects.c, even where its value goes unused.
+
+import ./game { Abilities, Condition, Draw, Effect, Status, Statuses }
+
+// The most stacks that a runner can have.
+pub table limit(effect: Effect) -> u8 {
+  :haste or :mud      => 3
+  :fatigue            => 2
+  :immunity or :stuck => 1
+}
+
+// How many turns a new stack lasts, counting this one. A coin toss may add another.
+table duration(effect: Effect) -> u8 {
+  :mud                => 4
+  :haste or :immunity => 3
+  :fatigue or :stuck  => 2
+}
+
+data Modifier { speed: i8 = 0, grip: i8 = 0, aim: i8 = 0 }
+
+// What each stack adds to a runner's abilities.
+table modifier(effect: Effect) -> Modifier {
+  :haste    => Modifier { speed: 4 }
+  :mud      => Modifier { speed: -2, aim: -10 }
+  :immunity => Modifier {}
+  :fatigue  => Modifier { speed: -1, grip: -15 }
+  :stuck    => Modifier { speed: -4 }
+}
+
+// Opposites cancel each other, one stack for one.
+table opposite(effect: Effect) -> Effect? {
+  :haste => :mud
+  :mud   => :haste
+  else   => none
+}
+
+// Immunity ends these, and keeps them off while it lasts.
+fn is_warded(effect: Effect) -> Bool { effect is :mud | :stuck }
+
+table triggered_at_limit(effect: Effect) -> Effect? {
+  :mud => :stuck
+  else => none
+}
+
+// An effect that's canceled triggers nothing.
+table triggered_on_expiry(effect: Effect) -> Effect? {
+  :haste => :fatigue
+  :stuck => :immunity
+  else   => none
+}
+
+// Abilities are worked out afresh and never stored, so there's nothing to undo when an effect ends.
+pub fn abilities_under(base: Abilities, statuses: Statuses) -> Abilities {
+  var speed = Int(base.speed), grip = Int(base.grip), aim = Int(base.aim)
+  for effect in Effect.all {
+    stacks = Int(statuses[Int(effect)].stacks)
+    speed += stacks * modifier(effect).speed
+    grip += stacks * modifier(effect).grip
+    aim += stacks * modifier(effect).aim
+  }
+
+  // It's a rule of the game that no ability falls below zero.
+  Abilities { speed: u16(max(speed, 0)), grip: u16(max(grip, 0)), aim: u16(max(aim, 0)) }
+}
+
+pub type Runner { base: Abilities, statuses: Statuses }
+  // An effect never stacks past its limit.
+  claim every effect: Effect { @statuses[Int(effect)].stacks <= limit(effect) }
+  claim every method { @base == old @base }
+
+pub fn Runner.new(base: Abilities) -> Runner {
+  claim result.base == base and every effect: Effect { not result.has(effect) }
+
+  Runner { base, statuses: [Status {}; 5] }
+}
+
+fn Runner.stacks(self, effect: Effect) -> u8 { @statuses[Int(effect)].stacks }
+fn Runner.has(self, effect: Effect) -> Bool { @stacks(effect) > 0 }
+
+pub fn Runner.abilities(self) -> Abilities {
+  // When all effects have ended, the abilities are exactly the base values.
+  claim if every effect: Effect { not @has(effect) } { result == @base }
+
+  abilities_under(@base, @statuses)
+}
+
+pub fn Runner.condition(self) -> Condition {
+  Condition { abilities: @abilities(), statuses: @statuses }
+}
+
+// Gives the runner one stack of an effect, and then whatever that triggers.
+pub fn Runner.gain(edit self, effect: Effect, draw: fn() -> Draw) {
+  var next: Effect? = effect
+  while next is some(arriving) { next = @receive(arriving, draw) }
+}
+
+// Returns the effect that this one triggers.
+fn Runner.receive(edit self, effect: Effect, draw: fn() -> Draw) -> Effect? {
+  // This comes before immunity is looked at, because the old core draws for an immune runner too.
+  if effect == :mud and draw() % 100 < @abilities().grip { return none }
+  if is_warded(effect) and @has(:immunity) { return none }
+  if opposite(effect) is some(other) and @has(other) {
+    @remove_stack(other)
+    return none
+  }
+
+  if @stacks(effect) == limit(effect) { return none }
+  if effect == :immunity { @end_warded_effects() }
+
+  turns = duration(effect) + u8(draw() % 2)
+  edit status = @statuses[Int(effect)]
+  status = Status { stacks: status.stacks + 1, turns_left: max(status.turns_left, turns) }
+  if status.stacks == limit(effect) { triggered_at_limit(effect) } else { none }
+}
+
+fn Runner.remove_stack(edit self, effect: Effect) {
+  require @has(effect)
+
+  edit status = @statuses[Int(effect)]
+  if status.stacks == 1 { status = Status {} } else { status.stacks -= 1 }
+}
+
+fn Runner.end_warded_effects(edit self) {
+  for effect in Effect.all {
+    if is_warded(effect) { @statuses[Int(effect)] = Status {} }
+  }
+}
+
+// Counts every effect down before any trigger fires, so a triggered effect gets all of its turns.
+pub fn Runner.end_turn(edit self, draw: fn() -> Draw) {
+  before = @statuses
+  for edit status in @statuses {
+    if status.turns_left <= 1 { status = Status {} } else { status.turns_left -= 1 }
+  }
+
+  for effect in Effect.all {
+    has_expired = before[Int(effect)].turns_left == 1
+    if has_expired and triggered_on_expiry(effect) is some(next) { @gain(next, draw) }
+  }
+}
