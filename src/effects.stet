@@ -71,6 +71,40 @@ pub type Runner { base: Abilities, statuses: Statuses }
   claim every effect: Effect { @statuses[Int(effect)].stacks <= limit(effect) }
   claim every method { @base == old @base }
 
+  // An effect always has an end, and it's never far off.
+  claim every effect: Effect {
+    status = @statuses[Int(effect)]
+    (status.stacks == 0) == (status.turns_left == 0) and status.turns_left <= duration(effect) + 1
+  }
+
+  // An immune runner is never muddy or stuck, and nobody is both hasted and muddy.
+  claim if is_active(@statuses, :immunity) {
+    not is_active(@statuses, :mud) and not is_active(@statuses, :stuck)
+  }
+  claim not (is_active(@statuses, :haste) and is_active(@statuses, :mud))
+
+spec fn is_active(statuses: Statuses, effect: Effect) -> Bool { statuses[Int(effect)].stacks > 0 }
+
+// The most turns that an effect can have left, along with the one that it triggers as it expires.
+spec fn turns_to_wear_off(statuses: Statuses, effect: Effect) -> Int {
+  if not is_active(statuses, effect) { return 0 }
+  aftermath = if triggered_on_expiry(effect) is some(next) { duration(next) + 1 } else { 0 }
+  statuses[Int(effect)].turns_left + aftermath
+}
+
+spec fn wears_off_within(statuses: Statuses, turns: Int) -> Bool {
+  every effect: Effect { turns_to_wear_off(statuses, effect) <= turns }
+}
+
+// With `end_turn`'s claim, this shows that a runner who gains nothing for seven turns has no
+// effects.
+pub proof fn effects_wear_off(runner: Runner) {
+  claim wears_off_within(runner.statuses, 7)
+  claim if wears_off_within(runner.statuses, 0) {
+    every effect: Effect { not runner.has(effect) }
+  }
+}
+
 pub fn Runner.new(base: Abilities) -> Runner {
   claim result.base == base and every effect: Effect { not result.has(effect) }
 
@@ -93,8 +127,17 @@ pub fn Runner.condition(self) -> Condition {
 
 // Gives the runner one stack of an effect, and then whatever that triggers.
 pub fn Runner.gain(edit self, effect: Effect, draw: fn() -> Draw) {
-  var next: Effect? = effect
-  while next is some(arriving) { next = @receive(arriving, draw) }
+  // The effects that an expiry triggers add no more than their own duration.
+  claim if effect is :fatigue | :immunity {
+    every turns: Int {
+      if turns > duration(effect) and wears_off_within(old @statuses, turns) {
+        wears_off_within(@statuses, turns)
+      }
+    }
+  }
+
+  var next = @receive(effect, draw)
+  while next is some(triggered) { next = @receive(triggered, draw) }
 }
 
 // Returns the effect that this one triggers.
@@ -131,12 +174,21 @@ fn Runner.end_warded_effects(edit self) {
 
 // Counts every effect down before any trigger fires, so a triggered effect gets all of its turns.
 pub fn Runner.end_turn(edit self, draw: fn() -> Draw) {
+  // Triggers can't keep each other going forever.
+  claim every turns in 0..7 {
+    if wears_off_within(old @statuses, turns + 1) { wears_off_within(@statuses, turns) }
+  }
+
   before = @statuses
   for edit status in @statuses {
     if status.turns_left <= 1 { status = Status {} } else { status.turns_left -= 1 }
   }
 
   for effect in Effect.all {
+    invariant every turns in 0..7 {
+      if wears_off_within(before, turns + 1) { wears_off_within(@statuses, turns) }
+    }
+
     has_expired = before[Int(effect)].turns_left == 1
     if has_expired and triggered_on_expiry(effect) is some(next) { @gain(next, draw) }
   }
