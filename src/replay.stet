@@ -1,0 +1,111 @@
+// A saved match, and its text.
+
+import unicode
+import ./game { Animal, Lineup, Move, Setup, Square, Track, max_track }
+
+// Each turn has a move for each lane.
+pub data Replay { setup: Setup, turns: List<List<Move>> }
+  where turns.all(moves => moves.size == setup.lineup.size)
+
+pub table Problem | message: Str {
+  no_seed         | "expected `seed` and a number from 0 to 4294967295"
+  no_track        | "expected `track` and a row of squares"
+  bad_square      | "a square is one of . > ~ *"
+  long_track      | "the core holds a track of at most {max_track} squares"
+  no_runners      | "expected `runners` and at least one animal"
+  bad_animal      | "a runner is one of hare, fox, stoat, goat, badger and toad"
+  same_animal     | "an animal can only run in one lane"
+  bad_move        | "a move is one of . sprint drink throw guard"
+  move_count      | "a turn needs exactly one move for each runner"
+}
+
+pub data Invalid { line_number: Int, problem: Problem }
+
+table square_symbol(square: Square) -> u8 {
+  :grass  => '.'
+  :pad    => '>'
+  :puddle => '~'
+  :clover => '*'
+}
+
+// A plain run is a dot, so that the other moves stand out.
+pub fn move_word(move: Move) -> Str {
+  if move == :run { "." } else { move.name }
+}
+
+fn parse_seed(words: [Str]) -> u32 {
+  ["seed", digits] = words else fail Problem.no_seed
+  number = digits.to_u64() else fail Problem.no_seed
+  u32.of(number) else fail Problem.no_seed
+}
+
+fn parse_track(words: [Str]) -> Track {
+  ["track", symbols] = words else fail Problem.no_track
+  squares = symbols.bytes.map(symbol => {
+    Square.all.first_where(square => square_symbol(square) == symbol) else fail Problem.bad_square
+  })
+
+  Track.of(squares) else fail Problem.long_track
+}
+
+fn parse_lineup(words: [Str]) -> Lineup {
+  ["runners", _, ..] = words else fail Problem.no_runners
+  var animals = List<Animal>()
+  for name in words[1..] {
+    animal = Animal.from_name(name) else fail Problem.bad_animal
+    if animals.has(animal) { fail Problem.same_animal }
+    animals.push(animal)
+  }
+
+  Lineup.of(animals) else panic("there's a lane for every animal")
+}
+
+fn parse_turn(words: [Str], lanes: Size) -> List<Move> {
+  if words.size != lanes { fail Problem.move_count }
+  words.map(
+    word => Move.all.first_where(move => move_word(move) == word) else fail Problem.bad_move
+  )
+}
+
+// Reads the lines that have words on them, and keeps count of all lines.
+type Reader { lines: List<Str>, line_number: Size = 0 }
+
+// Returns no words at the end of the text, which counts as one more line.
+fn Reader.next_words(edit self) -> List<Str> {
+  loop {
+    @line_number += 1
+    line = @lines.get(@line_number - 1) else return []
+    words = line.cut('#').0.words().list()
+    if not words.is_empty() { return words }
+  }
+}
+
+fn Reader.read_replay(edit self) -> Replay {
+  seed = parse_seed(@next_words())
+  track = parse_track(@next_words())
+  lineup = parse_lineup(@next_words())
+  var turns = List<List<Move>>()
+  loop {
+    words = @next_words()
+    if words.is_empty() {
+      return Replay { setup: Setup { seed, track, lineup }, turns }
+    }
+
+    turns.push(parse_turn(words, lineup.size))
+  }
+}
+
+pub fn parse(text: Str) -> Replay {
+  var reader = Reader { lines: text.lines() }
+  reader.read_replay() catch problem { fail Invalid { line_number: reader.line_number, problem } }
+}
+
+pub fn Replay.text(self) -> Text {
+  var text = "seed {@setup.seed}\ntrack "
+  for square in @setup.track { text.push(square_symbol(square)) }
+
+  // The moves line up below their runners.
+  var rows: List<List<Text>> = [["runners"] + @setup.lineup.map(animal => Text(animal.name))]
+  for moves in @turns { rows.push([""] + moves.map(move => Text(move_word(move)))) }
+  "{text}\n{unicode.format_table(rows, [])}"
+}
