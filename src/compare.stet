@@ -1,0 +1,79 @@
+// Decides whether the two versions of a match differ, and how badly.
+
+import ./core { Core }
+import ./effects
+import ./game { Abilities, Condition, Effect, Lineup }
+import ./playback { Frame, Turn }
+
+// The gravest comes first.
+pub type Symptom =
+  | outcome  // the runners end in another order
+  | draws    // some turn draws another number of random values
+  | state    // anything at all differs after some turn
+
+pub fn first_difference(turns: [Turn]) -> Size? {
+  claim (result is none) == every turn in turns { turn.older == turn.newer }
+  claim if result is some(at) {
+    at < turns.size
+      and turns[at].older != turns[at].newer
+      and every turn in turns[..at] { turn.older == turn.newer }
+  }
+
+  turns.find_where(turn => turn.older != turn.newer)
+}
+
+// Returns the positions in `turns`.
+pub fn unequal_draws(turns: [Turn]) -> List<Size> {
+  claim every at in 0..turns.size {
+    result.has(at) == (turns[at].older.draws != turns[at].newer.draws)
+  }
+
+  var found = List<Size>()
+  for at, turn in turns {
+    if turn.older.draws != turn.newer.draws { found.push(at) }
+  }
+
+  found
+}
+
+fn places(frame: Frame) -> List<Size> { frame.standings.map(standing => standing.place) }
+
+pub fn shows(turns: [Turn], symptom: Symptom) -> Bool {
+  match symptom {
+    :outcome => turns.last() is some(last) and places(last.older) != places(last.newer)
+    :draws => turns.any(turn => turn.older.draws != turn.newer.draws)
+    :state => first_difference(turns) is not none
+  }
+}
+
+pub fn gravest_symptom(turns: [Turn]) -> Symptom? {
+  // A match is called the same exactly when the versions agree after every turn.
+  claim (result is none) == every turn in turns { turn.older == turn.newer }
+
+  if first_difference(turns) is none { return none }
+  if shows(turns, :outcome) { :outcome } else if shows(turns, :draws) { :draws } else { :state }
+}
+
+// A way in which the old core has broken one of the rules that the new version keeps.
+pub type Flaw = past_limit(effect: Effect, stacks: u8) | drifted(expected: Abilities)
+
+fn flaw_in(condition: Condition, base: Abilities) -> Flaw? {
+  for effect in Effect.all {
+    stacks = condition.statuses[Int(effect)].stacks
+    if stacks > effects.limit(effect) { return :past_limit(effect, stacks) }
+  }
+
+  expected = effects.abilities_under(base, condition.statuses)
+  if condition.abilities != expected { :drifted(expected) } else { none }
+}
+
+// Returns the flaws that a frame shows, each with its lane.
+pub fn flaws(frame: Frame, lineup: Lineup) -> List<(Size, Flaw)> {
+  var found = List<(Size, Flaw)>()
+  for lane, animal in lineup {
+    flaw = flaw_in(frame.conditions[lane], Core.base_abilities(animal)) else continue
+    found.push((lane, flaw))
+  }
+
+  found
+}

@@ -1,0 +1,42 @@
+import ./matches { Pattern }
+import ./playback
+import ./replay
+
+fn play(text: Str) -> List<Turn> { playback.play(replay.parse(text)) }
+
+test "a match with no turns is the same" {
+  expect gravest_symptom(play("seed 1\ntrack .\nrunners hare")) is none
+}
+
+test "a fourth stack of haste costs a draw" {
+  turns = play(matches.fourth_haste)
+  expect gravest_symptom(turns) == :draws
+  expect first_difference(turns) == 1 and unequal_draws(turns) == [1]
+  expect flaws(turns[1].older, [:hare]) == [(0, :past_limit(:haste, 4))]
+}
+
+test "grip that drifts is a difference, though nobody moves differently" {
+  turns =
+    play("seed 1\ntrack {".".repeat(200)}\nrunners hare\n{"sprint\n".repeat(20)}{".\n".repeat(5)}")
+  expect gravest_symptom(turns) == :state
+  expect flaws(turns[24].older, [:hare]) == [(0, :drifted(Core.base_abilities(:hare)))]
+}
+
+test "the outcome is the order after the last turn" {
+  agreed = play("seed 1\ntrack {".".repeat(20)}\nrunners hare toad\n. guard")[0]
+  var swapped = agreed
+  swapped.newer.standings.reverse()
+  expect gravest_symptom([agreed, swapped]) == :outcome
+  expect gravest_symptom([swapped, agreed]) == :state
+}
+
+// The old core is the model here, since it shares no effect code with the new rules.
+test "the versions agree until the very turn in which the old core breaks a rule" (
+  pattern: Pattern,
+) {
+  replay = pattern.replay(60)
+  turns = playback.play(replay)
+  expect first_difference(turns)
+    == turns.find_where(turn => not flaws(turn.older, replay.setup.lineup).is_empty())
+  expect turns.all(turn => flaws(turn.newer, replay.setup.lineup).is_empty())
+}

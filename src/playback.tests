@@ -1,0 +1,19 @@
+import ./matches
+import ./replay
+
+test "draws are counted turn by turn" {
+  turns = play(replay.parse(matches.fourth_haste))
+
+  // A turn draws for the drink, the die and the pad. The new rules refuse the last pad.
+  expect turns.map(turn => (turn.older.draws, turn.newer.draws)) == [(3, 3), (3, 2)]
+}
+
+test "moves after the end of the race aren't played" {
+  expect play(replay.parse("seed 1\ntrack ......\nrunners hare\n.\n.\n.\n.")).size == 2
+}
+
+test "a race goes on while either version is still running" {
+  turns = play(replay.parse("seed 1\ntrack {">".repeat(100)}\nrunners hare\n{".\n".repeat(99)}"))
+  expect turns.count(turn => turn.older.is_over()) > 1
+  expect turns.count(turn => turn.newer.is_over()) == 1
+}
