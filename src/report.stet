@@ -1,0 +1,107 @@
+// Puts a comparison into words.
+
+import unicode
+import ./compare { Flaw, Symptom }
+import ./game { Abilities, Effect, Lineup, Status }
+import ./playback { Frame, Turn }
+
+pub table headline(symptom: Symptom?) -> Str {
+  none     => "the same"
+  :state   => "a runner differs, but the outcome holds"
+  :draws   => "the random draws differ, but the outcome holds"
+  :outcome => "the outcome changes"
+}
+
+fn status_text(status: Status) -> Text {
+  if status.stacks == 0 { return "none" }
+  "x{status.stacks} for {Int(status.turns_left).with_noun("turn", "turns")}"
+}
+
+// Each thing that's compared, with its name. Two frames of one match give the same names.
+fn facts(frame: Frame, lineup: Lineup) -> List<(Text, Text)> {
+  var all: List<(Text, Text)> = [("random draws", "{frame.draws}")]
+  for lane, animal in lineup {
+    standing = frame.standings[lane]
+    condition = frame.conditions[lane]
+    all.push(("{animal.name} square", "{standing.position}"))
+    all.push(("{animal.name} place", "{standing.place}"))
+    all.push(("{animal.name} speed", "{condition.abilities.speed}"))
+    all.push(("{animal.name} grip", "{condition.abilities.grip}"))
+    all.push(("{animal.name} aim", "{condition.abilities.aim}"))
+    for effect in Effect.all {
+      all.push(("{animal.name} {effect.name}", status_text(condition.statuses[Int(effect)])))
+    }
+  }
+
+  all
+}
+
+fn indented(rows: [List<Text>]) -> Text {
+  unicode.format_table(rows, []).lines().map(line => "    {line}\n").join("")
+}
+
+fn abilities_text(abilities: Abilities) -> Text {
+  "speed {abilities.speed}, grip {abilities.grip}, aim {abilities.aim}"
+}
+
+fn flaw_text(name: Str, flaw: Flaw) -> Text {
+  match flaw {
+    :past_limit(effect, stacks) => {
+      "The old core gave the {name} {stacks} stacks of {effect.name}, which is past the limit."
+    }
+    :drifted(expected) => {
+      "The old core let the {name}'s abilities drift from {abilities_text(expected)}."
+    }
+  }
+}
+
+fn first_difference_text(turn: Turn, number: Int, lineup: Lineup) -> Text {
+  var rows: List<List<Text>> = [["", "old", "new"]]
+  new_facts = facts(turn.newer, lineup)
+  for at, (name, old_value) in facts(turn.older, lineup) {
+    new_value = new_facts[at].1
+    if old_value != new_value { rows.push([name, old_value, new_value]) }
+  }
+
+  var text = "  The first difference is in turn {number}:\n{indented(rows)}"
+  flaws = compare.flaws(turn.older, lineup)
+  for (lane, flaw) in flaws { text += "  {flaw_text(lineup[lane].name, flaw)}\n" }
+  if flaws.is_empty() {
+    text += "  The old core shows no broken rule, so suspect the new rules.\n"
+  }
+
+  text
+}
+
+fn draws_text(turns: [Turn]) -> Text {
+  unequal = compare.unequal_draws(turns)
+  if unequal.is_empty() { return "" }
+  var rows: List<List<Text>> = [["", "old", "new"]]
+  for at in unequal {
+    rows.push(["turn {at + 1}", "{turns[at].older.draws}", "{turns[at].newer.draws}"])
+  }
+
+  "  The number of random draws differs in:\n{indented(rows)}"
+}
+
+fn order_text(frame: Frame, lineup: Lineup) -> Text {
+  lanes = List.filled_by(lineup.size, lane => lane).sorted_by(lane => frame.standings[lane].place)
+  lanes.map(lane => lineup[lane].name).join(", ")
+}
+
+fn outcome_text(last: Turn, number: Int, lineup: Lineup) -> Text {
+  "  The order after turn {number}:\n"
+    + indented([["old", order_text(last.older, lineup)], ["new", order_text(last.newer, lineup)]])
+}
+
+// The first line is the verdict, and the others are indented below it.
+pub fn comparison(turns: [Turn], lineup: Lineup) -> Text {
+  verdict = headline(compare.gravest_symptom(turns))
+  at = compare.first_difference(turns)
+    else return "{verdict} after {turns.size.with_noun("turn", "turns")}\n"
+
+  "{verdict}\n"
+    + first_difference_text(turns[at], at + 1, lineup)
+    + draws_text(turns)
+    + outcome_text(turns[turns.size - 1], turns.size, lineup)
+}

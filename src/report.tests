@@ -1,0 +1,37 @@
+import ./matches { Pattern }
+import ./playback
+import ./replay
+
+test "the report has a row for each turn whose draws differ, and for no other" (pattern: Pattern) {
+  saved = pattern.replay(30)
+  turns = playback.play(saved)
+  text = comparison(turns, saved.setup.lineup)
+  rows = text.lines().map(line => line.words().list().join(" "))
+  var expected = List<Text>()
+  for at, turn in turns {
+    if turn.older.draws != turn.newer.draws {
+      expected.push("turn {at + 1} {turn.older.draws} {turn.newer.draws}")
+    }
+  }
+
+  expect rows.filter(row => row.starts_with("turn ")) == expected
+}
+
+test "a difference that the old core's flaws don't explain is laid on the new rules" {
+  var turns = playback.play(replay.parse("seed 1\ntrack {".".repeat(20)}\nrunners toad hare\n. ."))
+  turns[0].newer.standings.reverse()
+  expect comparison(turns, [:toad, :hare]) == """
+    the outcome changes
+      The first difference is in turn 1:
+                     old  new
+        toad square  3    5
+        toad place   2    1
+        hare square  5    3
+        hare place   1    2
+      The old core shows no broken rule, so suspect the new rules.
+      The order after turn 1:
+        old  hare, toad
+        new  toad, hare
+
+    """
+}
