@@ -5,11 +5,12 @@ import ./effects
 import ./game { Abilities, Condition, Effect, Lineup }
 import ./playback { Frame, Turn }
 
-// The gravest comes first.
+// The gravest comes first. The first two are changes of outcome.
 pub type Symptom =
-  | outcome  // the runners end in another order
-  | draws    // some turn draws another number of random values
-  | state    // anything at all differs after some turn
+  | order   // the runners end in another order
+  | finish  // a runner ends past the finish line in only one version
+  | draws   // some turn draws another number of random values
+  | state   // anything at all differs after some turn
 
 pub fn first_difference(turns: [Turn]) -> Size? {
   claim (result is none) == every turn in turns { turn.older == turn.newer }
@@ -38,9 +39,12 @@ pub fn unequal_draws(turns: [Turn]) -> List<Size> {
 
 fn places(frame: Frame) -> List<Size> { frame.standings.map(standing => standing.place) }
 
+fn finishes(frame: Frame) -> List<Bool> { frame.standings.map(standing => standing.has_finished) }
+
 pub fn shows(turns: [Turn], symptom: Symptom) -> Bool {
   match symptom {
-    :outcome => turns.last() is some(last) and places(last.older) != places(last.newer)
+    :order => turns.last() is some(last) and places(last.older) != places(last.newer)
+    :finish => turns.last() is some(last) and finishes(last.older) != finishes(last.newer)
     :draws => turns.any(turn => turn.older.draws != turn.newer.draws)
     :state => first_difference(turns) is not none
   }
@@ -51,7 +55,9 @@ pub fn gravest_symptom(turns: [Turn]) -> Symptom? {
   claim (result is none) == every turn in turns { turn.older == turn.newer }
 
   if first_difference(turns) is none { return none }
-  if shows(turns, :outcome) { :outcome } else if shows(turns, :draws) { :draws } else { :state }
+  if shows(turns, :order) { return :order }
+  if shows(turns, :finish) { return :finish }
+  if shows(turns, :draws) { :draws } else { :state }
 }
 
 // A way in which the old core has broken one of the rules that the new version keeps.

@@ -26,8 +26,15 @@ test "the outcome is the order after the last turn" {
   agreed = play("seed 1\ntrack {".".repeat(20)}\nrunners hare toad\n. guard")[0]
   var swapped = agreed
   swapped.newer.standings.reverse()
-  expect gravest_symptom([agreed, swapped]) == :outcome
+  expect gravest_symptom([agreed, swapped]) == :order
   expect gravest_symptom([swapped, agreed]) == :state
+}
+
+test "the outcome changes if the moves now run out short of the finish" {
+  turns = play("seed 1\ntrack {">".repeat(100)}\nrunners hare\n{".\n".repeat(99)}")
+  old_finish = turns.find_where(turn => turn.older.is_over()) else panic("the race ends")
+  expect gravest_symptom(turns[..old_finish + 1]) == :finish
+  expect gravest_symptom(turns) == :draws
 }
 
 // The old core is the model here, since it shares no effect code with the new rules.

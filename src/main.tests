@@ -23,8 +23,8 @@ const hasty_report = """
               old  new
       turn 2  3    2
     The order after turn 2:
-      old  hare
-      new  hare
+      old  hare (still running)
+      new  hare (still running)
 
   """
 

@@ -6,10 +6,11 @@ import ./game { Abilities, Effect, Lineup, Status }
 import ./playback { Frame, Turn }
 
 pub table headline(symptom: Symptom?) -> Str {
-  none     => "the same"
-  :state   => "a runner differs, but the outcome holds"
-  :draws   => "the random draws differ, but the outcome holds"
-  :outcome => "the outcome changes"
+  none    => "the same"
+  :state  => "a runner differs, but the outcome holds"
+  :draws  => "the random draws differ, but the outcome holds"
+  :finish => "the outcome changes: a runner finishes in only one version"
+  :order  => "the outcome changes: the runners end in another order"
 }
 
 fn status_text(status: Status) -> Text {
@@ -86,7 +87,11 @@ fn draws_text(turns: [Turn]) -> Text {
 
 fn order_text(frame: Frame, lineup: Lineup) -> Text {
   lanes = List.filled_by(lineup.size, lane => lane).sorted_by(lane => frame.standings[lane].place)
-  lanes.map(lane => lineup[lane].name).join(", ")
+  names = lanes.map(lane => {
+    "{lineup[lane].name}{if frame.standings[lane].has_finished { "" } else { " (still running)" }}"
+  })
+
+  names.join(", ")
 }
 
 fn outcome_text(last: Turn, number: Int, lineup: Lineup) -> Text {

@@ -21,7 +21,7 @@ test "a difference that the old core's flaws don't explain is laid on the new ru
   var turns = playback.play(replay.parse("seed 1\ntrack {".".repeat(20)}\nrunners toad hare\n. ."))
   turns[0].newer.standings.reverse()
   expect comparison(turns, [:toad, :hare]) == """
-    the outcome changes
+    the outcome changes: the runners end in another order
       The first difference is in turn 1:
                      old  new
         toad square  3    5
@@ -30,8 +30,8 @@ test "a difference that the old core's flaws don't explain is laid on the new ru
         hare place   1    2
       The old core shows no broken rule, so suspect the new rules.
       The order after turn 1:
-        old  hare, toad
-        new  toad, hare
+        old  hare (still running), toad (still running)
+        new  toad (still running), hare (still running)
 
     """
 }
