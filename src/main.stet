@@ -4,7 +4,8 @@ import cli
 import io
 import printf
 import system
-import ./compare
+import ./compare { Symptom }
+import ./cut
 import ./playback
 import ./replay { Replay }
 import ./report
@@ -12,8 +13,14 @@ import ./report
 // Replays races under the old effect rules and the new ones, to see whether anything changes.
 type Command =
   | check(replays: Files)  // compare the two versions of each replay, turn by turn
+  | cut(replay: cli.FileOrDash, CutOptions)  // print a replay cut down to the moves that matter
+
+data CutOptions {
+  keep: Symptom?,  // the difference to keep, if not the gravest that the replay shows
+}
 
 Command is cli.Cli
+CutOptions is cli.Cli { keep as "--keep" }
 
 type Files = List<cli.FileOrDash> where it.size > 0
 
@@ -52,9 +59,26 @@ fn check_files(files: Files) -> u8 {
   code
 }
 
+fn cut_file(file: cli.FileOrDash, keep: Symptom?) -> u8 {
+  saved = load(file) catch e { return complain(e.message) }
+  turns = playback.play(saved)
+  symptom = keep else compare.gravest_symptom(turns) else :state
+  if not compare.shows(turns, symptom) {
+    return complain("{file.text()}: nothing to cut, as there's no difference in {symptom.name}")
+  }
+
+  // Moves after the end of the race can't matter, however many there are.
+  played = Replay { setup: saved.setup, turns: copy saved.turns[..turns.size] }
+  least = cut.smallest(played, smaller => compare.shows(playback.play(smaller), symptom))
+  remarks = report.comparison(playback.play(least), least.setup.lineup)
+  io.write_stdout(least.text() + "\n" + remarks.lines().map(line => "# {line}\n").join(""))
+  Exit.ok.code
+}
+
 fn run(command: Command) -> u8 {
   match command {
     :check(files) => check_files(files)
+    :cut(file, options) => cut_file(file, options.keep)
   }
 }
 

@@ -52,3 +52,27 @@ test "check goes on past a replay that it can't read, and exits with 2" with sce
     expect run_command("check").exit_code == 2
   })
 }
+
+test "cut prints a smaller replay, which check reports in the same words" with scenarios {
+  with_tool(() => {
+    busy = "seed 1\ntrack .~>>>>>>>>..*...\nrunners hare toad\ndrink .\ndrink .\nsprint guard\n"
+    result = run_command("cut - --keep draws", input: busy)
+    (saved, some(remarks)) = result.stdout.cut_text("\n# ") else panic("it has remarks")
+    expect result.exit_code == 0
+    expect saved
+      == "seed 1\ntrack ....>....>......\nrunners  hare\n         drink\n         drink\n"
+    expect run_command("check -", input: result.stdout)
+      == CommandResult { exit_code: 1, stdout: "-: {remarks.replace("\n# ", "\n")}" }
+  })
+}
+
+test "cut refuses a replay that doesn't show the difference" with scenarios {
+  with_tool(() => {
+    expect run_command("cut calm") == CommandResult {
+      exit_code: 2,
+      stderr: "linger: calm: nothing to cut, as there's no difference in state\n",
+    }
+
+    expect run_command("cut hasty --keep order").exit_code == 2
+  })
+}

@@ -1,0 +1,73 @@
+import ./compare
+import ./game { Move }
+import ./matches { Pattern }
+import ./playback
+import ./replay as replays
+
+test spans {
+  0 => []
+  1 => [(0, 1)]
+  3 => [(0, 3), (2, 3), (0, 2), (2, 3), (1, 2), (0, 1)]
+}
+
+// Every match that's one turn, runner, move or square smaller, made without the cutter's help.
+fn neighbors(replay: Replay) -> List<Replay> {
+  setup = replay.setup
+  var all = List<Replay>()
+  for at, moves in replay.turns {
+    all.push(Replay { setup, turns: replay.turns[..at] + replay.turns[at + 1..] })
+    for lane, move in moves {
+      var turns = replay.turns
+      turns[at][lane] = :run
+      if move != :run { all.push(Replay { setup, turns }) }
+    }
+  }
+
+  for at, square in setup.track {
+    track = setup.track[..at] + [Square.grass] + setup.track[at + 1..]
+    if square != :grass {
+      all.push(Replay { ..replay, setup: Setup { ..setup, track } })
+    }
+  }
+
+  if setup.lineup.size == 1 { return all }
+  for lane in 0..setup.lineup.size {
+    all.push(Replay {
+      setup: Setup { ..setup, lineup: setup.lineup[..lane] + setup.lineup[lane + 1..] },
+      turns: replay.turns.map(moves => moves[..lane] + moves[lane + 1..]),
+    })
+  }
+
+  all
+}
+
+// Like a real divergence, this comes and goes unpredictably as a match is cut.
+fn checksum(replay: Replay) -> Int {
+  var sum = 0
+  for byte in replay.text().bytes { sum = (sum * 31 + byte) % 1_000_003 }
+  sum % 5
+}
+
+test "a cut match keeps what was asked for, and has nothing more to lose" (pattern: Pattern) {
+  whole = pattern.replay(24)
+  least = smallest(whole, replay => checksum(replay) == checksum(whole))
+  expect checksum(least) == checksum(whole)
+  expect neighbors(least).all(replay => checksum(replay) != checksum(whole))
+}
+
+test "a busy match is cut to the few moves that overflow haste" {
+  whole = replays.parse("""
+    seed 1
+    track .~>>>>>>>>>>>>>>..*...~.....
+    runners toad hare fox
+    guard drink sprint
+    throw drink guard
+    . drink throw
+    sprint . .
+    """)
+
+  least = smallest(whole, replay => compare.shows(playback.play(replay), :draws))
+  expect compare.shows(playback.play(least), :draws)
+  expect neighbors(least).all(replay => not compare.shows(playback.play(replay), :draws))
+  expect least.setup.lineup == [:hare] and least.turns == [[Move.drink], [:drink]]
+}
