@@ -6,20 +6,30 @@ import printf
 import system
 import ./compare { Symptom }
 import ./cut
+import ./hunt
 import ./playback
 import ./replay { Replay }
 import ./report
+import ./sample
 
 // Replays races under the old effect rules and the new ones, to see whether anything changes.
 type Command =
   | check(replays: Files)  // compare the two versions of each replay, turn by turn
   | cut(replay: cli.FileOrDash, CutOptions)  // print a replay cut down to the moves that matter
+  | sample(seed: u32)  // print a made-up replay
+  | hunt(HuntOptions)  // compare many made-up replays, and count the verdicts
 
 data CutOptions {
   keep: Symptom?,  // the difference to keep, if not the gravest that the replay shows
 }
 
+data HuntOptions {
+  from: u32 = 1,   // the seed of the first sample
+  to: u32 = 1000,  // the seed of the last
+} where from <= to, "--from is above --to"
+
 Command is cli.Cli
+HuntOptions is cli.Cli { from as "--from SEED", to as "--to SEED" }
 CutOptions is cli.Cli { keep as "--keep" }
 
 type Files = List<cli.FileOrDash> where it.size > 0
@@ -75,10 +85,23 @@ fn cut_file(file: cli.FileOrDash, keep: Symptom?) -> u8 {
   Exit.ok.code
 }
 
+fn print_sample(seed: u32) -> u8 {
+  io.write_stdout(sample.record(seed).text())
+  Exit.ok.code
+}
+
+fn hunt_samples(options: HuntOptions) -> u8 {
+  tally = hunt.search(options.from, options.to)
+  io.write_stdout(tally.text())
+  if tally.has_differences() { Exit.differs.code } else { Exit.ok.code }
+}
+
 fn run(command: Command) -> u8 {
   match command {
     :check(files) => check_files(files)
     :cut(file, options) => cut_file(file, options.keep)
+    :sample(seed) => print_sample(seed)
+    :hunt(options) => hunt_samples(options)
   }
 }
 

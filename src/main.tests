@@ -76,3 +76,15 @@ test "cut refuses a replay that doesn't show the difference" with scenarios {
     expect run_command("cut hasty --keep order").exit_code == 2
   })
 }
+
+test "hunt gives a seed the verdict that check gives its sample" with scenarios {
+  with_tool(() => {
+    for seed in [1, 2, 3, 4_294_967_295] {
+      checked = run_command("check -", input: run_command("sample {seed}").stdout)
+      hunted = run_command("hunt --from {seed} --to {seed}")
+      expect hunted.exit_code == checked.exit_code and hunted.stderr == ""
+    }
+
+    expect run_command("hunt --from 2 --to 1").exit_code == 2
+  })
+}

@@ -1,0 +1,62 @@
+// Compares many sample matches, to find differences before a player does.
+
+import unicode
+import ./compare { Symptom }
+import ./game { Lineup }
+import ./playback { Turn }
+import ./report
+import ./sample
+
+const examples_shown = 5
+
+type Group { count: Size = 0, first_seeds: List<u32> = [] }
+
+fn Group.add(edit self, seed: u32) {
+  @count += 1
+  if @first_seeds.size < examples_shown { @first_seeds.push(seed) }
+}
+
+fn Group.row(self, label: Str) -> List<Text> {
+  [@count.with_commas(), label, @first_seeds.map(seed => "{seed}").join(" ")]
+}
+
+// A match is counted under its gravest symptom, and also in `unexplained` if it belongs there.
+pub type Tally {
+  same: Group = Group {},
+  by_symptom: List<Group> = List.filled(Symptom.all.size, Group {}),
+  unexplained: Group = Group {},
+}
+
+fn Tally.add(edit self, seed: u32, turns: [Turn], lineup: Lineup) {
+  match compare.gravest_symptom(turns) {
+    none => @same.add(seed)
+    some(symptom) => @by_symptom[Int(symptom)].add(seed)
+  }
+
+  if compare.first_difference(turns) is some(at) {
+    if compare.flaws(turns[at].older, lineup).is_empty() { @unexplained.add(seed) }
+  }
+}
+
+pub fn search(first_seed: u32, last_seed: u32) -> Tally {
+  var tally = Tally {}
+  for seed in first_seed..=last_seed {
+    saved = sample.record(seed)
+    tally.add(seed, playback.play(saved), saved.setup.lineup)
+  }
+
+  tally
+}
+
+pub fn Tally.has_differences(self) -> Bool { @by_symptom.any(group => group.count > 0) }
+
+pub fn Tally.text(self) -> Text {
+  var rows: List<List<Text>> = [["matches", "verdict", "first seeds"]]
+  rows.push(@same.row(report.headline(none)))
+  for symptom in Symptom.all {
+    rows.push(@by_symptom[Int(symptom)].row(report.headline(symptom)))
+  }
+
+  rows.push(@unexplained.row("of those that differ, no bug of the old core's explains it"))
+  unicode.format_table(rows, [:right])
+}

@@ -1,0 +1,23 @@
+import ./matches
+import ./replay
+
+test "a difference is unexplained only if the old core broke no rule" {
+  var tally = Tally {}, turns = playback.play(replay.parse(matches.fourth_haste))
+  tally.add(1, turns[..1], [:hare])
+  expect not tally.has_differences()
+
+  for seed in 2..=7 { tally.add(u32(seed), turns, [:hare]) }
+  turns[0].newer.conditions[0].abilities.aim += 1
+  tally.add(8, turns[..1], [:hare])
+  expect tally.has_differences()
+  expect tally.text() == """
+    matches  verdict                                                     first seeds
+          1  the same                                                    1
+          0  the outcome changes: the runners end in another order
+          0  the outcome changes: a runner finishes in only one version
+          6  the random draws differ, but the outcome holds              2 3 4 5 6
+          1  a runner differs, but the outcome holds                     8
+          1  of those that differ, no bug of the old core's explains it  8
+
+    """
+}
