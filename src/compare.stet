@@ -1,8 +1,5 @@
 // Decides whether the two versions of a match differ, and how badly.
 
-import ./core { Core }
-import ./effects
-import ./game { Abilities, Condition, Effect, Lineup }
 import ./playback { Frame, Turn }
 
 // The gravest comes first. The first two are changes of outcome.
@@ -58,28 +55,4 @@ pub fn gravest_symptom(turns: [Turn]) -> Symptom? {
   if shows(turns, :order) { return :order }
   if shows(turns, :finish) { return :finish }
   if shows(turns, :draws) { :draws } else { :state }
-}
-
-// A way in which the old core has broken one of the rules that the new version keeps.
-pub type Flaw = past_limit(effect: Effect, stacks: u8) | drifted(expected: Abilities)
-
-fn flaw_in(condition: Condition, base: Abilities) -> Flaw? {
-  for effect in Effect.all {
-    stacks = condition.statuses[Int(effect)].stacks
-    if stacks > effects.limit(effect) { return :past_limit(effect, stacks) }
-  }
-
-  expected = effects.abilities_under(base, condition.statuses)
-  if condition.abilities != expected { :drifted(expected) } else { none }
-}
-
-// Returns the flaws that a frame shows, each with its lane.
-pub fn flaws(frame: Frame, lineup: Lineup) -> List<(Size, Flaw)> {
-  var found = List<(Size, Flaw)>()
-  for lane, animal in lineup {
-    flaw = flaw_in(frame.conditions[lane], Core.base_abilities(animal)) else continue
-    found.push((lane, flaw))
-  }
-
-  found
 }

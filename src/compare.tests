@@ -1,4 +1,5 @@
 import ./matches { Pattern }
+import ./old_bugs
 import ./playback
 import ./replay
 
@@ -12,14 +13,14 @@ test "a fourth stack of haste costs a draw" {
   turns = play(matches.fourth_haste)
   expect gravest_symptom(turns) == :draws
   expect first_difference(turns) == 1 and unequal_draws(turns) == [1]
-  expect flaws(turns[1].older, [:hare]) == [(0, :past_limit(:haste, 4))]
+  expect old_bugs.seen_in(turns[1].older, [:hare]) == [(:hare, :fourth_haste)]
 }
 
 test "grip that drifts is a difference, though nobody moves differently" {
   turns =
     play("seed 1\ntrack {".".repeat(200)}\nrunners hare\n{"sprint\n".repeat(20)}{".\n".repeat(5)}")
   expect gravest_symptom(turns) == :state
-  expect flaws(turns[24].older, [:hare]) == [(0, :drifted(Core.base_abilities(:hare)))]
+  expect old_bugs.seen_in(turns[24].older, [:hare]) == [(:hare, :extra_grip)]
 }
 
 test "the outcome is the order after the last turn" {
@@ -38,12 +39,12 @@ test "the outcome changes if the moves now run out short of the finish" {
 }
 
 // The old core is the model here, since it shares no effect code with the new rules.
-test "the versions agree until the very turn in which the old core breaks a rule" (
+test "the versions agree until the very turn in which a bug of the old core shows" (
   pattern: Pattern,
 ) {
   replay = pattern.replay(60)
   turns = playback.play(replay)
   expect first_difference(turns)
-    == turns.find_where(turn => not flaws(turn.older, replay.setup.lineup).is_empty())
-  expect turns.all(turn => flaws(turn.newer, replay.setup.lineup).is_empty())
+    == turns.find_where(turn => not old_bugs.seen_in(turn.older, replay.setup.lineup).is_empty())
+  expect turns.all(turn => old_bugs.seen_in(turn.newer, replay.setup.lineup).is_empty())
 }

@@ -6,7 +6,7 @@
 import ./game { Abilities, Condition, Draw, Effect, Status, Statuses }
 
 // The most stacks that a runner can have.
-pub table limit(effect: Effect) -> u8 {
+table limit(effect: Effect) -> u8 {
   :haste or :mud      => 3
   :fatigue            => 2
   :immunity or :stuck => 1
@@ -53,7 +53,7 @@ table triggered_on_expiry(effect: Effect) -> Effect? {
 }
 
 // Abilities are worked out afresh and never stored, so there's nothing to undo when an effect ends.
-pub fn abilities_under(base: Abilities, statuses: Statuses) -> Abilities {
+fn abilities_under(base: Abilities, statuses: Statuses) -> Abilities {
   var speed = Int(base.speed), grip = Int(base.grip), aim = Int(base.aim)
   for effect in Effect.all {
     stacks = Int(statuses[Int(effect)].stacks)

@@ -3,6 +3,7 @@
 import unicode
 import ./compare { Symptom }
 import ./game { Lineup }
+import ./old_bugs
 import ./playback { Turn }
 import ./report
 import ./sample
@@ -34,7 +35,7 @@ fn Tally.add(edit self, seed: u32, turns: [Turn], lineup: Lineup) {
   }
 
   if compare.first_difference(turns) is some(at) {
-    if compare.flaws(turns[at].older, lineup).is_empty() { @unexplained.add(seed) }
+    if old_bugs.seen_in(turns[at].older, lineup).is_empty() { @unexplained.add(seed) }
   }
 }
 
@@ -57,6 +58,6 @@ pub fn Tally.text(self) -> Text {
     rows.push(@by_symptom[Int(symptom)].row(report.headline(symptom)))
   }
 
-  rows.push(@unexplained.row("of those that differ, no bug of the old core's explains it"))
+  rows.push(@unexplained.row("of these differences aren't from a known bug of the old core"))
   unicode.format_table(rows, [:right])
 }

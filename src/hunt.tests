@@ -1,7 +1,7 @@
 import ./matches
 import ./replay
 
-test "a difference is unexplained only if the old core broke no rule" {
+test "a difference is unexplained only if no known bug shows" {
   var tally = Tally {}, turns = playback.play(replay.parse(matches.fourth_haste))
   tally.add(1, turns[..1], [:hare])
   expect not tally.has_differences()
@@ -11,13 +11,13 @@ test "a difference is unexplained only if the old core broke no rule" {
   tally.add(8, turns[..1], [:hare])
   expect tally.has_differences()
   expect tally.text() == """
-    matches  verdict                                                     first seeds
-          1  the same                                                    1
+    matches  verdict                                                       first seeds
+          1  the same                                                      1
           0  the outcome changes: the runners end in another order
           0  the outcome changes: a runner finishes in only one version
-          6  the random draws differ, but the outcome holds              2 3 4 5 6
-          1  a runner differs, but the outcome holds                     8
-          1  of those that differ, no bug of the old core's explains it  8
+          6  the random draws differ, but the outcome holds                2 3 4 5 6
+          1  a runner differs, but the outcome holds                       8
+          1  of these differences aren't from a known bug of the old core  8
 
     """
 }

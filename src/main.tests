@@ -18,7 +18,7 @@ const hasty_report = """
       random draws  3               2
       hare speed    31              27
       hare haste    x4 for 3 turns  x3 for 3 turns
-    The old core gave the hare 4 stacks of haste, which is past the limit.
+    The old core gave the hare a fourth stack of haste from a pad, though the limit is three.
     The number of random draws differs in:
               old  new
       turn 2  3    2

@@ -1,8 +1,9 @@
 // Puts a comparison into words.
 
 import unicode
-import ./compare { Flaw, Symptom }
-import ./game { Abilities, Effect, Lineup, Status }
+import ./compare { Symptom }
+import ./game { Effect, Lineup, Status }
+import ./old_bugs { Bug }
 import ./playback { Frame, Turn }
 
 pub table headline(symptom: Symptom?) -> Str {
@@ -41,19 +42,9 @@ fn indented(rows: [List<Text>]) -> Text {
   unicode.format_table(rows, []).lines().map(line => "    {line}\n").join("")
 }
 
-fn abilities_text(abilities: Abilities) -> Text {
-  "speed {abilities.speed}, grip {abilities.grip}, aim {abilities.aim}"
-}
-
-fn flaw_text(name: Str, flaw: Flaw) -> Text {
-  match flaw {
-    :past_limit(effect, stacks) => {
-      "The old core gave the {name} {stacks} stacks of {effect.name}, which is past the limit."
-    }
-    :drifted(expected) => {
-      "The old core let the {name}'s abilities drift from {abilities_text(expected)}."
-    }
-  }
+table bug_text(bug: Bug) -> Str {
+  :fourth_haste => "a fourth stack of haste from a pad, though the limit is three"
+  :extra_grip   => "more grip than fatigue took from it"
 }
 
 fn first_difference_text(turn: Turn, number: Int, lineup: Lineup) -> Text {
@@ -65,10 +56,13 @@ fn first_difference_text(turn: Turn, number: Int, lineup: Lineup) -> Text {
   }
 
   var text = "  The first difference is in turn {number}:\n{indented(rows)}"
-  flaws = compare.flaws(turn.older, lineup)
-  for (lane, flaw) in flaws { text += "  {flaw_text(lineup[lane].name, flaw)}\n" }
-  if flaws.is_empty() {
-    text += "  The old core shows no broken rule, so suspect the new rules.\n"
+  bugs = old_bugs.seen_in(turn.older, lineup)
+  for (animal, bug) in bugs {
+    text += "  The old core gave the {animal.name} {bug_text(bug)}.\n"
+  }
+
+  if bugs.is_empty() {
+    text += "  No known bug of the old core shows, so suspect the new rules.\n"
   }
 
   text

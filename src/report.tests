@@ -17,7 +17,7 @@ test "the report has a row for each turn whose draws differ, and for no other" (
   expect rows.filter(row => row.starts_with("turn ")) == expected
 }
 
-test "a difference that the old core's flaws don't explain is laid on the new rules" {
+test "a difference that the old core's bugs don't explain is laid on the new rules" {
   var turns = playback.play(replay.parse("seed 1\ntrack {".".repeat(20)}\nrunners toad hare\n. ."))
   turns[0].newer.standings.reverse()
   expect comparison(turns, [:toad, :hare]) == """
@@ -28,7 +28,7 @@ test "a difference that the old core's flaws don't explain is laid on the new ru
         toad place   2    1
         hare square  5    3
         hare place   1    2
-      The old core shows no broken rule, so suspect the new rules.
+      No known bug of the old core shows, so suspect the new rules.
       The order after turn 1:
         old  hare (still running), toad (still running)
         new  toad (still running), hare (still running)

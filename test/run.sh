@@ -24,7 +24,7 @@ expect_text out 'calm: the same after 1 turn'
 
 { cat calm; echo drink; } > hasty
 expect_exit 1 "$PROGRAM" check hasty
-expect_text out '4 stacks of haste'
+expect_text out 'a fourth stack of haste'
 
 expect_exit 2 "$PROGRAM" check missing
 expect_text err 'no such file or folder'

@@ -1,0 +1,34 @@
+// Recognizes the old core's known bugs, to say why a match diverged.
+//
+// The numbers here are the old core's own. If they came from the new rules, a mistake in those
+// would be blamed on the old core.
+
+import ./core { Core }
+import ./game { Abilities, Animal, Condition, Effect, Lineup }
+import ./playback { Frame }
+
+pub type Bug =
+  | fourth_haste  // a boost pad tests the limit of three with > in place of >=
+  | extra_grip    // fatigue takes grip down to zero at most, but always gives back 15
+
+fn Bug.shows_in(self, condition: Condition, base: Abilities) -> Bool {
+  match self {
+    :fourth_haste => condition.statuses[Int(Effect.haste)].stacks == 4
+    :extra_grip => {
+      fatigue = Int(condition.statuses[Int(Effect.fatigue)].stacks)
+      condition.abilities.grip > max(Int(base.grip) - 15 * fatigue, 0)
+    }
+  }
+}
+
+pub fn seen_in(frame: Frame, lineup: Lineup) -> List<(Animal, Bug)> {
+  var seen = List<(Animal, Bug)>()
+  for lane, animal in lineup {
+    base = Core.base_abilities(animal)
+    for bug in Bug.all {
+      if bug.shows_in(frame.conditions[lane], base) { seen.push((animal, bug)) }
+    }
+  }
+
+  seen
+}
