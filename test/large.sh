@@ -1,0 +1,42 @@
+#!/bin/sh
+# Runs the built program, $PROGRAM, on many matches and on the largest one that the core holds.
+set -eu
+
+# Passes if the command exits with 1, which means that it found a difference.
+differs() {
+  code=0
+  "$@" > out || code=$?
+  [ "$code" = 1 ] || { echo "$*: expected exit code 1, but got $code"; exit 1; }
+}
+
+# Every verdict turns up, and each difference begins with a known bug of the old core.
+differs "$PROGRAM" hunt --to 3000
+cat out
+[ "$(grep -cE '^ *[1-9][0-9,]*  ' out)" = 5 ]
+grep -qE '^ *0  of these differences' out
+
+# Six runners on 250 squares, with far more turns than the race can last.
+awk 'BEGIN {
+  split(". sprint drink throw guard drink .", moves, " ")
+  printf "seed 4294967295\ntrack "
+  for (at = 0; at < 25; at++) printf ".>.~>.>*~>"
+  print "\nrunners hare fox stoat goat badger toad"
+  state = 1
+  for (turn = 0; turn < 200000; turn++) {
+    for (lane = 0; lane < 6; lane++) {
+      state = (state * 75 + 74) % 65537
+      printf "%s ", moves[state % 7 + 1]
+    }
+    print ""
+  }
+}' > largest
+differs "$PROGRAM" check largest
+grep -q 'the runners end in another order' out
+
+# The cut match is short, has the same verdict, and can't be cut again.
+"$PROGRAM" cut largest > least
+cat least
+[ "$(grep -c '^ ' least)" -le 20 ]
+differs "$PROGRAM" check least
+grep -q 'the runners end in another order' out
+"$PROGRAM" cut least | diff least -
