@@ -44,7 +44,7 @@ fn indented(rows: [List<Text>]) -> Text {
 
 table bug_text(bug: Bug) -> Str {
   :fourth_haste => "a fourth stack of haste from a pad, though the limit is three"
-  :extra_grip   => "more grip than fatigue took from it"
+  :extra_grip   => "back more grip than fatigue took from it"
 }
 
 fn first_difference_text(turn: Turn, number: Int, lineup: Lineup) -> Text {

@@ -35,3 +35,9 @@ test "a difference that the old core's bugs don't explain is laid on the new rul
 
     """
 }
+
+test "the report names the old core's grip bug" {
+  saved = replay.parse("seed 1\ntrack {".".repeat(200)}\nrunners hare\n{"sprint\n".repeat(20)}")
+  expect comparison(playback.play(saved), [:hare])
+    .contains("The old core gave the hare back more grip than fatigue took from it.")
+}
