@@ -10,3 +10,17 @@
 4. A match is never called the same if the versions differ after any turn.
 5. A saved replay plays just as it did before, unless the old core broke rule 2 or 3 in it.
 6. A cut match still shows the difference, and has no move that it could do without.
+
+## Other rules
+- The code in legacy/ stands for what shipped, so its bugs stay.
+- In a turn everybody acts, then everybody moves, and then effects count down, each in the order of lanes.
+- An effect's stacks all end together. A new stack can put that end off, but one that's refused at the limit changes nothing and draws no duration.
+- An effect that's canceled triggers nothing, and one that's triggered by an expiry gets all of its turns.
+- Mud draws a random value to be dodged even when the runner is immune, as in the old core.
+- No ability falls below zero.
+- Runners are placed by who finished in an earlier turn, then by distance, then by the first lane. So a replay that stops short of the finish still has an order.
+- Play goes on past a difference, until the moves run out or every runner has finished in both versions. Any later moves have to be well formed, but aren't played.
+- An animal can run in only one lane of a replay.
+- `check` goes on past a replay that it can't read, and then exits with 2.
+- `cut` drops turns and runners, turns moves into plain runs and squares into grass. It keeps the seed and the track's length, so a move may matter only for the random values that it draws. It keeps the kind of difference, though not always the bug behind it, and exits with 2 if the replay doesn't show that kind.
+- `sample` gives the same replay for a seed every time, and `hunt` plays those same replays.
