@@ -96,6 +96,13 @@ spec fn wears_off_within(statuses: Statuses, turns: Int) -> Bool {
   every effect: Effect { turns_to_wear_off(statuses, effect) <= turns }
 }
 
+// No effect but this one lasts longer than it did.
+spec fn adds_only_itself(before: Statuses, after: Statuses, added: Effect) -> Bool {
+  every effect: Effect {
+    effect == added or turns_to_wear_off(after, effect) <= turns_to_wear_off(before, effect)
+  }
+}
+
 // With `end_turn`'s claim, this shows that a runner who gains nothing for seven turns has no
 // effects.
 pub proof fn effects_wear_off(runner: Runner) {
@@ -127,21 +134,24 @@ pub fn Runner.condition(self) -> Condition {
 
 // Gives the runner one stack of an effect, and then whatever that triggers.
 pub fn Runner.gain(edit self, effect: Effect, draw: fn() -> Draw) {
-  // The effects that an expiry triggers add no more than their own duration.
-  claim if effect is :fatigue | :immunity {
-    every turns: Int {
-      if turns > duration(effect) and wears_off_within(old @statuses, turns) {
-        wears_off_within(@statuses, turns)
-      }
-    }
-  }
+  claim if effect is :fatigue | :immunity { adds_only_itself(old @statuses, @statuses, effect) }
 
   var next = @receive(effect, draw)
-  while next is some(triggered) { next = @receive(triggered, draw) }
+  while next is some(triggered) {
+    invariant if effect is :fatigue | :immunity {
+      next is none and adds_only_itself(old @statuses, @statuses, effect)
+    }
+
+    next = @receive(triggered, draw)
+  }
 }
 
 // Returns the effect that this one triggers.
 fn Runner.receive(edit self, effect: Effect, draw: fn() -> Draw) -> Effect? {
+  claim if effect is :fatigue | :immunity {
+    result is none and adds_only_itself(old @statuses, @statuses, effect)
+  }
+
   // This comes before immunity is looked at, because the old core draws for an immune runner too.
   if effect == :mud and draw() % 100 < @abilities().grip { return none }
   if is_warded(effect) and @has(:immunity) { return none }
