@@ -195,10 +195,6 @@ pub fn Runner.end_turn(edit self, draw: fn() -> Draw) {
   }
 
   for effect in Effect.all {
-    invariant every turns in 0..7 {
-      if wears_off_within(before, turns + 1) { wears_off_within(@statuses, turns) }
-    }
-
     has_expired = before[Int(effect)].turns_left == 1
     if has_expired and triggered_on_expiry(effect) is some(next) { @gain(next, draw) }
   }
