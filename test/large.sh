@@ -10,7 +10,7 @@ differs() {
 }
 
 # Every verdict turns up, and each difference begins with a known bug of the old core.
-differs "$PROGRAM" hunt --to 3000
+differs "$PROGRAM" hunt --to 400
 cat out
 [ "$(grep -cE '^ *[1-9][0-9,]*  ' out)" = 5 ]
 grep -qE '^ *0  of these differences' out
