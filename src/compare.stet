@@ -9,6 +9,41 @@ pub type Symptom =
   | draws   // some turn draws another number of random values
   | state   // anything at all differs after some turn
 
+// What each symptom means, lane by lane. The claims use these terms, and the code doesn't.
+
+pub spec fn always_agree(turns: [Turn]) -> Bool {
+  every turn in turns { turn.older == turn.newer }
+}
+
+pub spec fn draw_alike(turns: [Turn]) -> Bool {
+  every turn in turns { turn.older.draws == turn.newer.draws }
+}
+
+pub spec fn end_in_same_order(turns: [Turn]) -> Bool {
+  if turns.size == 0 { return true }
+  older = turns[turns.size - 1].older.standings
+  newer = turns[turns.size - 1].newer.standings
+  older.size == newer.size
+    and every lane in 0..older.size { older[lane].place == newer[lane].place }
+}
+
+pub spec fn end_with_same_finishers(turns: [Turn]) -> Bool {
+  if turns.size == 0 { return true }
+  older = turns[turns.size - 1].older.standings
+  newer = turns[turns.size - 1].newer.standings
+  older.size == newer.size
+    and every lane in 0..older.size { older[lane].has_finished == newer[lane].has_finished }
+}
+
+pub spec fn has_symptom(turns: [Turn], symptom: Symptom) -> Bool {
+  match symptom {
+    :order => not end_in_same_order(turns)
+    :finish => not end_with_same_finishers(turns)
+    :draws => not draw_alike(turns)
+    :state => not always_agree(turns)
+  }
+}
+
 pub fn first_difference(turns: [Turn]) -> Size? {
   claim (result is none) == every turn in turns { turn.older == turn.newer }
   claim if result is some(at) {
@@ -39,6 +74,8 @@ fn places(frame: Frame) -> List<Size> { frame.standings.map(standing => standing
 fn finishes(frame: Frame) -> List<Bool> { frame.standings.map(standing => standing.has_finished) }
 
 pub fn shows(turns: [Turn], symptom: Symptom) -> Bool {
+  claim result == has_symptom(turns, symptom)
+
   match symptom {
     :order => turns.last() is some(last) and places(last.older) != places(last.newer)
     :finish => turns.last() is some(last) and finishes(last.older) != finishes(last.newer)
@@ -50,6 +87,13 @@ pub fn shows(turns: [Turn], symptom: Symptom) -> Bool {
 pub fn gravest_symptom(turns: [Turn]) -> Symptom? {
   // A match is called the same exactly when the versions agree after every turn.
   claim (result is none) == every turn in turns { turn.older == turn.newer }
+
+  // The match has the symptom that's named, and no graver one.
+  claim if result is some(named) {
+    has_symptom(turns, named) and every other: Symptom {
+      if Int(other) < Int(named) { not has_symptom(turns, other) }
+    }
+  }
 
   if first_difference(turns) is none { return none }
   if shows(turns, :order) { return :order }

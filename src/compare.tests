@@ -38,6 +38,19 @@ test "the outcome changes if the moves now run out short of the finish" {
   expect gravest_symptom(turns) == :draws
 }
 
+// The claims take the ranking from the order of Symptom's cases, so this pins that order.
+test "a change of order outranks a lost finish, which outranks the draws" {
+  var turn = play("seed 1\ntrack {".".repeat(20)}\nrunners hare toad fox\n. . .")[0]
+  turn.newer.conditions[2].abilities.aim += 1
+  expect gravest_symptom([turn]) == :state
+  turn.newer.draws += 1
+  expect gravest_symptom([turn]) == :draws
+  turn.newer.standings[2].has_finished = true
+  expect gravest_symptom([turn]) == :finish
+  turn.newer.standings.swap(1, 2)
+  expect gravest_symptom([turn]) == :order
+}
+
 // The old core is the model here, since it shares no effect code with the new rules.
 test "the versions agree until the very turn in which a bug of the old core shows" (
   pattern: Pattern,

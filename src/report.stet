@@ -14,6 +14,18 @@ pub table headline(symptom: Symptom?) -> Str {
   :order  => "the outcome changes: the runners end in another order"
 }
 
+fn verdict(turns: [Turn]) -> Str {
+  claim (result == "the same") == compare.always_agree(turns)
+
+  // A studio is told that the outcome changes exactly when somebody's place or finish does, and
+  // any other match that differs is said to keep its outcome.
+  spec outcome_holds = compare.end_in_same_order(turns) and compare.end_with_same_finishers(turns)
+  claim result.starts_with("the outcome changes") == not outcome_holds
+  claim result.ends_with("the outcome holds") == (outcome_holds and not compare.always_agree(turns))
+
+  headline(compare.gravest_symptom(turns))
+}
+
 fn status_text(status: Status) -> Text {
   if status.stacks == 0 { return "none" }
   "x{status.stacks} for {Int(status.turns_left).with_noun("turn", "turns")}"
@@ -95,11 +107,12 @@ fn outcome_text(last: Turn, number: Int, lineup: Lineup) -> Text {
 
 // The first line is the verdict, and the others are indented below it.
 pub fn comparison(turns: [Turn], lineup: Lineup) -> Text {
-  verdict = headline(compare.gravest_symptom(turns))
-  at = compare.first_difference(turns)
-    else return "{verdict} after {turns.size.with_noun("turn", "turns")}\n"
+  claim result.starts_with(verdict(turns))
 
-  "{verdict}\n"
+  at = compare.first_difference(turns)
+    else return "{verdict(turns)} after {turns.size.with_noun("turn", "turns")}\n"
+
+  "{verdict(turns)}\n"
     + first_difference_text(turns[at], at + 1, lineup)
     + draws_text(turns)
     + outcome_text(turns[turns.size - 1], turns.size, lineup)
