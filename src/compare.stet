@@ -57,9 +57,9 @@ pub fn first_difference(turns: [Turn]) -> Size? {
 
 // Returns the positions in `turns`.
 pub fn unequal_draws(turns: [Turn]) -> List<Size> {
-  claim every at in 0..turns.size {
-    result.has(at) == (turns[at].older.draws != turns[at].newer.draws)
-  }
+  // Each such turn is listed once, in order, and nothing else is.
+  claim result
+    == range_list(0, turns.size).filter(at => turns[at].older.draws != turns[at].newer.draws)
 
   var found = List<Size>()
   for at, turn in turns {
