@@ -80,15 +80,28 @@ fn first_difference_text(turn: Turn, number: Int, lineup: Lineup) -> Text {
   text
 }
 
-fn draws_text(turns: [Turn]) -> Text {
-  unequal = compare.unequal_draws(turns)
-  if unequal.is_empty() { return "" }
-  var rows: List<List<Text>> = [["", "old", "new"]]
-  for at in unequal {
-    rows.push(["turn {at + 1}", "{turns[at].older.draws}", "{turns[at].newer.draws}"])
-  }
+fn draws_row(turn: Turn, at: Size) -> List<Text> {
+  ["turn {at + 1}", "{turn.older.draws}", "{turn.newer.draws}"]
+}
 
-  "  The number of random draws differs in:\n{indented(rows)}"
+fn draws_rows(turns: [Turn]) -> List<List<Text>> {
+  // There's a row for each turn whose draws differ, in order, and no other.
+  claim result
+    == range_list(0, turns.size)
+      .filter(at => turns[at].older.draws != turns[at].newer.draws)
+      .map(at => draws_row(turns[at], at))
+
+  compare.unequal_draws(turns).map(at => draws_row(turns[at], at))
+}
+
+fn draws_table(rows: List<List<Text>>) -> Text {
+  header: List<List<Text>> = [["", "old", "new"]]
+  "  The number of random draws differs in:\n{indented(header + rows)}"
+}
+
+fn draws_text(turns: [Turn]) -> Text {
+  rows = draws_rows(turns)
+  if rows.is_empty() { "" } else { draws_table(rows) }
 }
 
 fn order_text(frame: Frame, lineup: Lineup) -> Text {
@@ -108,6 +121,9 @@ fn outcome_text(last: Turn, number: Int, lineup: Lineup) -> Text {
 // The first line is the verdict, and the others are indented below it.
 pub fn comparison(turns: [Turn], lineup: Lineup) -> Text {
   claim result.starts_with(verdict(turns))
+
+  // Whatever the verdict, the turns whose draws differ are reported.
+  claim compare.draw_alike(turns) or result.contains(draws_table(draws_rows(turns)))
 
   at = compare.first_difference(turns)
     else return "{verdict(turns)} after {turns.size.with_noun("turn", "turns")}\n"
