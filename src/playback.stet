@@ -20,11 +20,61 @@ fn frame_after(snapshot: Snapshot, earlier_draws: Size) -> Frame {
 
 pub fn Frame.is_over(self) -> Bool { @standings.all(standing => standing.has_finished) }
 
+spec fn is_over_in_both(turn: Turn) -> Bool {
+  (every standing in turn.older.standings { standing.has_finished })
+    and every standing in turn.newer.standings { standing.has_finished }
+}
+
+// What each version has said of itself so far. An item is optional only because a call's result is.
+spec fn old_snapshots() -> [Snapshot?] { OldGame.snapshot.calls.map(call => call.result) }
+spec fn new_snapshots() -> [Snapshot?] { NewGame.snapshot.calls.map(call => call.result) }
+
+// The generator's count after this many turns.
+spec fn draws_after(snapshots: [Snapshot?], turns: Int) -> Int {
+  if snapshots.get(turns - 1) is some(some(snapshot)) { snapshot.progress.draws } else { 0 }
+}
+
+spec fn is_frame_at(frame: Frame, snapshots: [Snapshot?], at: Int) -> Bool {
+  snapshots.get(at) is some(some(snapshot))
+    and frame.standings == snapshot.progress.standings
+    and frame.conditions == snapshot.conditions
+    and frame.draws == draws_after(snapshots, at + 1) - draws_after(snapshots, at)
+}
+
+spec fn is_record_of_snapshots(turns: [Turn]) -> Bool {
+  old_snapshots().size == turns.size
+    and new_snapshots().size == turns.size
+    and (every at in 0..turns.size { is_frame_at(turns[at].older, old_snapshots(), at) })
+    and every at in 0..turns.size { is_frame_at(turns[at].newer, new_snapshots(), at) }
+}
+
 // Goes on past any difference, until the moves run out or the race is over in both versions.
 pub fn play(replay: Replay) -> List<Turn> {
+  // It stops neither sooner nor later than that.
+  claim result.size <= replay.turns.size
+  claim result.size == replay.turns.size or (result.last() is some(last) and is_over_in_both(last))
+  claim every at in 0..result.size - 1 { not is_over_in_both(result[at]) }
+
+  // Each version starts once, from the replay's setup, and is given the replay's turns in order.
+  claim before OldGame.start(setup) { setup == replay.setup and not OldGame.start called }
+  claim before NewGame.start(setup) { setup == replay.setup and not NewGame.start called }
+  claim before OldGame.play(_, moves) { replay.turns.get(OldGame.play.calls.size) == moves }
+  claim before NewGame.play(_, moves) { replay.turns.get(NewGame.play.calls.size) == moves }
+
+  // A version's first snapshot is taken after one turn, its second after two, and so on.
+  claim before OldGame.snapshot(_) { OldGame.play.calls.size == old_snapshots().size + 1 }
+  claim before NewGame.snapshot(_) { NewGame.play.calls.size == new_snapshots().size + 1 }
+
+  // The result has each snapshot on its own version's side, with the draws of that turn alone.
+  claim is_record_of_snapshots(result)
+
   var old_game = OldGame.start(replay.setup), new_game = NewGame.start(replay.setup)
   var turns = List<Turn>(), old_draws = 0, new_draws = 0
   for moves in replay.turns {
+    invariant is_record_of_snapshots(turns)
+    invariant old_draws == draws_after(old_snapshots(), turns.size)
+    invariant new_draws == draws_after(new_snapshots(), turns.size)
+
     old_game.play(moves)
     new_game.play(moves)
     older = frame_after(old_game.snapshot(), old_draws)

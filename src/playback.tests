@@ -1,4 +1,4 @@
-import ./matches
+import ./matches { Pattern }
 import ./replay
 
 test "draws are counted turn by turn" {
@@ -16,4 +16,23 @@ test "a race goes on while either version is still running" {
   turns = play(replay.parse("seed 1\ntrack {">".repeat(100)}\nrunners hare\n{".\n".repeat(99)}"))
   expect turns.count(turn => turn.older.is_over()) > 1
   expect turns.count(turn => turn.newer.is_over()) == 1
+}
+
+// The proofs take the core's answers as they come, so these two test what's assumed of them.
+
+test "neither version draws before the first turn" (pattern: Pattern) {
+  setup = pattern.replay(30).setup
+  expect OldGame.start(setup).snapshot().progress.draws == 0
+  expect NewGame.start(setup).snapshot().progress.draws == 0
+}
+
+test "the start of a match plays the same, whatever was played before it" (
+  pattern: Pattern,
+  other: Pattern,
+) {
+  whole = pattern.replay(30)
+  turns = play(whole)
+  _ = play(other.replay(30))
+  half = turns.size.ceil_div(2)
+  expect play(Replay { ..whole, turns: copy whole.turns[..half] }) == turns[..half]
 }
