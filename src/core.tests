@@ -15,6 +15,10 @@ test "the generator is the C standard's sample, and counts its draws" {
 
 test "each animal has its own base abilities" {
   expect Core.base_abilities(:hare) == Abilities { speed: 15, grip: 25, aim: 50 }
+  expect Core.base_abilities(:fox) == Abilities { speed: 14, grip: 35, aim: 70 }
+  expect Core.base_abilities(:stoat) == Abilities { speed: 14, grip: 30, aim: 80 }
+  expect Core.base_abilities(:goat) == Abilities { speed: 13, grip: 60, aim: 60 }
+  expect Core.base_abilities(:badger) == Abilities { speed: 13, grip: 50, aim: 75 }
   expect Core.base_abilities(:toad) == Abilities { speed: 12, grip: 80, aim: 90 }
 }
 

@@ -66,7 +66,7 @@ fn abilities_under(base: Abilities, statuses: Statuses) -> Abilities {
   Abilities { speed: u16(max(speed, 0)), grip: u16(max(grip, 0)), aim: u16(max(aim, 0)) }
 }
 
-pub type Runner { base: Abilities, statuses: Statuses }
+pub type Runner { pub readonly base: Abilities, statuses: Statuses }
   // An effect never stacks past its limit.
   claim every effect: Effect { @statuses[Int(effect)].stacks <= limit(effect) }
   claim every method { @base == old @base }
@@ -128,7 +128,22 @@ pub fn Runner.abilities(self) -> Abilities {
   abilities_under(@base, @statuses)
 }
 
+// The spec's two rules for what a runner shows. The limits are written out again here, so that a
+// slip in `limit` can't change the rule along with the code.
+pub spec fn keeps_the_rules(condition: Condition, base: Abilities) -> Bool {
+  statuses = condition.statuses
+  statuses[Int(Effect.haste)].stacks <= 3
+    and statuses[Int(Effect.mud)].stacks <= 3
+    and statuses[Int(Effect.immunity)].stacks <= 1
+    and statuses[Int(Effect.fatigue)].stacks <= 2
+    and statuses[Int(Effect.stuck)].stacks <= 1
+    and if every effect: Effect { not is_active(statuses, effect) } { condition.abilities == base }
+}
+
 pub fn Runner.condition(self) -> Condition {
+  claim result.statuses == @statuses and result.abilities == @abilities()
+  claim keeps_the_rules(result, @base)
+
   Condition { abilities: @abilities(), statuses: @statuses }
 }
 

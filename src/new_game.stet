@@ -1,12 +1,25 @@
 // The game with the new effect rules, on the old core's movement and random numbers.
 
 import ./core { OldRules, Core, Race, Snapshot }
-import ./effects { Runner }
-import ./game { Move, Setup }
+import ./effects { Runner, keeps_the_rules }
+import ./game { Abilities, Animal, Move, Setup }
 
 pub type NewGame { race: Race, runners: List<Runner> }
+  claim every method { @bases() == old @bases() }
+
+// Each lane's base values.
+pub spec fn NewGame.bases(self) -> [Abilities] { @runners.map(runner => runner.base) }
+
+// Each lane has what the core gave as the base values of that lane's animal.
+pub spec fn are_bases_of(bases: [Abilities], lineup: [Animal]) -> Bool {
+  bases.size == lineup.size and every lane in 0..lineup.size {
+    any Core.base_abilities(animal) returned base { animal == lineup[lane] and base == bases[lane] }
+  }
+}
 
 pub fn NewGame.start(setup: Setup) -> NewGame {
+  claim are_bases_of(result.bases(), setup.lineup)
+
   runners = setup.lineup.map(animal => Runner(Core.base_abilities(animal)))
   NewGame { race: Race.start(setup), runners }
 }
@@ -32,5 +45,8 @@ pub fn NewGame.play(edit self, moves: [Move]) {
 }
 
 pub fn NewGame.snapshot(self) -> Snapshot {
+  claim result.conditions.size == @bases().size
+  claim every lane, condition in result.conditions { keeps_the_rules(condition, @bases()[lane]) }
+
   Snapshot { progress: @race.progress(), conditions: @runners.map(runner => runner.condition()) }
 }

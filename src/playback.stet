@@ -1,7 +1,8 @@
 // Plays a replay in both versions of the game, each with its own copy of the generator.
 
-import ./core { OldGame, Snapshot, Standing }
-import ./game { Condition }
+import ./core { Core, OldGame, Snapshot, Standing }
+import ./effects { keeps_the_rules }
+import ./game { Animal, Condition }
 import ./new_game { NewGame }
 import ./replay { Replay }
 
@@ -48,6 +49,15 @@ spec fn is_record_of_snapshots(turns: [Turn]) -> Bool {
     and every at in 0..turns.size { is_frame_at(turns[at].newer, new_snapshots(), at) }
 }
 
+// No effect is past its limit, and a runner who has none has its own animal's base values.
+spec fn all_keep_the_rules(conditions: [Condition], lineup: [Animal]) -> Bool {
+  conditions.size == lineup.size and every lane in 0..lineup.size {
+    any Core.base_abilities(animal) returned base {
+      animal == lineup[lane] and keeps_the_rules(conditions[lane], base)
+    }
+  }
+}
+
 // Goes on past any difference, until the moves run out or the race is over in both versions.
 pub fn play(replay: Replay) -> List<Turn> {
   // It stops neither sooner nor later than that.
@@ -67,6 +77,11 @@ pub fn play(replay: Replay) -> List<Turn> {
 
   // The result has each snapshot on its own version's side, with the draws of that turn alone.
   claim is_record_of_snapshots(result)
+
+  // What's compared and printed of the new version keeps the limits and the base values.
+  claim every turn in result {
+    all_keep_the_rules(turn.newer.conditions, replay.setup.lineup)
+  }
 
   var old_game = OldGame.start(replay.setup), new_game = NewGame.start(replay.setup)
   var turns = List<Turn>(), old_draws = 0, new_draws = 0
