@@ -96,6 +96,13 @@ spec fn wears_off_within(statuses: Statuses, turns: Int) -> Bool {
   every effect: Effect { turns_to_wear_off(statuses, effect) <= turns }
 }
 
+// Whatever the runner's effects had left to run, with all that they trigger, is a turn shorter.
+pub spec fn Runner.is_a_turn_nearer_rest(self, before: Runner) -> Bool {
+  every turns in 0..7 {
+    if wears_off_within(before.statuses, turns + 1) { wears_off_within(@statuses, turns) }
+  }
+}
+
 // No effect but this one lasts longer than it did.
 spec fn adds_only_itself(before: Statuses, after: Statuses, added: Effect) -> Bool {
   every effect: Effect {
@@ -103,8 +110,8 @@ spec fn adds_only_itself(before: Statuses, after: Statuses, added: Effect) -> Bo
   }
 }
 
-// With `end_turn`'s claim, this shows that a runner who gains nothing for seven turns has no
-// effects.
+// With the claims of `end_turn` and `NewGame.play`, this shows that a runner who gains nothing for
+// seven turns has no effects.
 pub proof fn effects_wear_off(runner: Runner) {
   claim wears_off_within(runner.statuses, 7)
   claim if wears_off_within(runner.statuses, 0) {
@@ -200,9 +207,7 @@ fn Runner.end_warded_effects(edit self) {
 // Counts every effect down before any trigger fires, so a triggered effect gets all of its turns.
 pub fn Runner.end_turn(edit self, draw: fn() -> Draw) {
   // Triggers can't keep each other going forever.
-  claim every turns in 0..7 {
-    if wears_off_within(old @statuses, turns + 1) { wears_off_within(@statuses, turns) }
-  }
+  claim @is_a_turn_nearer_rest(old self)
 
   before = @statuses
   for edit status in @statuses {

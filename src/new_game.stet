@@ -24,18 +24,39 @@ pub fn NewGame.start(setup: Setup) -> NewGame {
   NewGame { race: Race.start(setup), runners }
 }
 
+spec fn picks_up_nothing(lane: Int) -> Bool {
+  (every Race.act(_, _, _, _) returned found {
+    not (found is some(pickup) and pickup.lane == lane)
+  }) and every Race.step(_, mover, _, _) returned effect { mover != lane or effect is none }
+}
+
+spec fn idle_are_unchanged(runners: [Runner], before: [Runner]) -> Bool {
+  runners.size == before.size and every lane, runner in runners {
+    if picks_up_nothing(lane) { runner == before[lane] }
+  }
+}
+
 // Everybody acts, then everybody moves, and then effects count down, each in the order of lanes.
 pub fn NewGame.play(edit self, moves: [Move]) {
   require moves.size == @runners.size
   claim never uses OldRules
 
+  // A runner who picks up nothing is counted down, and isn't given another runner's effect.
+  claim every lane, runner in @runners {
+    if picks_up_nothing(lane) { runner.is_a_turn_nearer_rest((old @runners)[lane]) }
+  }
+
   for lane, move in moves {
+    invariant idle_are_unchanged(@runners, old @runners)
+
     if @race.act(lane, move, @runners[lane].abilities().aim) is some(pickup) {
       @runners[pickup.lane].gain(pickup.effect, () => @race.draw())
     }
   }
 
   for lane, move in moves {
+    invariant idle_are_unchanged(@runners, old @runners)
+
     if @race.step(lane, move, @runners[lane].abilities().speed) is some(effect) {
       @runners[lane].gain(effect, () => @race.draw())
     }
