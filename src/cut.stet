@@ -3,7 +3,9 @@
 // A cut shifts the later random values and squares, so it's only kept if the match, played again
 // from the start, still shows what was asked for.
 
+import ./compare { Symptom, has_symptom }
 import ./game { Setup, Square }
+import ./playback
 import ./replay { Replay }
 
 type Cut =
@@ -144,14 +146,51 @@ fn after_cut(replay: Replay, cut: Cut) -> Replay? {
   Replay { setup: Setup { seed: replay.setup.seed, track, lineup }, turns }
 }
 
+// Playing a match calls C, which a claim can't do. So every question goes through here, and the
+// claims are about the answers that were given.
+fn ask(replay: Replay, still_shows: fn(Replay) -> Bool) -> Bool { still_shows(replay) }
+
+spec fn was_accepted(replay: Replay) -> Bool {
+  any ask(tried, _) returned true { tried == replay }
+}
+
+spec fn was_refused(replay: Replay, cut: Cut) -> Bool {
+  any ask(tried, _) returned false { is_after_cut(tried, replay, cut) }
+}
+
 // Cuts until no one turn, runner, move or square can go. Every cut takes something away, so it
-// ends.
-pub fn smallest(replay: Replay, still_shows: fn(Replay) -> Bool) -> Replay {
+// ends. Returns none if the whole replay doesn't show what's asked for.
+fn smallest(replay: Replay, still_shows: fn(Replay) -> Bool) -> Replay? {
+  claim if result is none { ask.calls.size == 1 and ask(replay) returned false }
+  claim if result is some(least) {
+    was_accepted(least) and every cut: Cut {
+      if takes_one_thing(least, cut) { was_refused(least, cut) }
+    }
+  }
+
+  // Nothing is ever added: each match that's tried is cut from one that was accepted.
+  claim before ask(tried, _) {
+    tried == replay or any ask(larger, _) returned true {
+      any cut: Cut { is_after_cut(tried, larger, cut) }
+    }
+  }
+
+  if not ask(replay, still_shows) { return none }
   var best = replay
   loop {
+    invariant was_accepted(best)
+
     var has_cut = false
-    for cut in cuts_to_try(best) {
-      if after_cut(best, cut) is some(smaller) and still_shows(smaller) {
+    spec start = best
+    cuts = cuts_to_try(best)
+    for at, cut in cuts {
+      invariant was_accepted(best)
+      invariant has_cut
+        or (best == start and every done in cuts[..at] {
+          if takes_one_thing(start, done) { was_refused(start, done) }
+        })
+
+      if after_cut(best, cut) is some(smaller) and ask(smaller, still_shows) {
         best = smaller
         has_cut = true
       }
@@ -159,4 +198,38 @@ pub fn smallest(replay: Replay, still_shows: fn(Replay) -> Bool) -> Replay {
 
     if not has_cut { return best }
   }
+}
+
+// Returns none if the replay doesn't have the symptom.
+pub fn keeping(replay: Replay, symptom: Symptom) -> Replay? {
+  claim if result is none {
+    any playback.play(played) returned turns {
+      played == replay and not has_symptom(turns, symptom)
+    }
+  }
+
+  // The cut match has been played from the start, and had the symptom.
+  claim if result is some(least) {
+    any playback.play(played) returned turns { played == least and has_symptom(turns, symptom) }
+  }
+
+  // So has each match that's one turn, runner, move or square smaller, and none of those had it.
+  claim if result is some(least) {
+    every cut: Cut {
+      if takes_one_thing(least, cut) {
+        any playback.play(played) returned turns {
+          is_after_cut(played, least, cut) and not has_symptom(turns, symptom)
+        }
+      }
+    }
+  }
+
+  found = smallest(replay, smaller => compare.shows(playback.play(smaller), symptom))
+  prove every ask(tried, _) returned answer {
+    any playback.play(played) returned turns {
+      played == tried and answer == has_symptom(turns, symptom)
+    }
+  }
+
+  found
 }

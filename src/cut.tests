@@ -1,7 +1,5 @@
-import ./compare
 import ./game { Move }
 import ./matches { Pattern }
-import ./playback
 import ./replay as replays
 
 test spans {
@@ -51,22 +49,32 @@ fn checksum(replay: Replay) -> Int {
 test "a cut match keeps what was asked for, and has nothing more to lose" (pattern: Pattern) {
   whole = pattern.replay(24)
   least = smallest(whole, replay => checksum(replay) == checksum(whole))
+    else panic("the whole match has its own checksum")
   expect checksum(least) == checksum(whole)
   expect neighbors(least).all(replay => checksum(replay) != checksum(whole))
 }
 
-test "a busy match is cut to the few moves that overflow haste" {
-  whole = replays.parse("""
+fn busy_match(first_turn: Str) -> Replay {
+  replays.parse("""
     seed 1
     track .~>>>>>>>>>>>>>>..*...~.....
     runners toad hare fox
-    guard drink sprint
+    {first_turn}
     throw drink guard
     . drink throw
     sprint . .
     """)
+}
 
-  least = smallest(whole, replay => compare.shows(playback.play(replay), :draws))
+test "a match that plays the same isn't cut, though a part of it would differ" {
+  whole = busy_match("guard drink sprint")
+  expect compare.gravest_symptom(playback.play(whole)) is none
+  expect keeping(whole, :draws) is none
+}
+
+test "a busy match is cut to the few moves that overflow haste" {
+  whole = busy_match("guard drink guard")
+  least = keeping(whole, :draws) else panic("its draws differ")
   expect compare.shows(playback.play(least), :draws)
   expect neighbors(least).all(replay => not compare.shows(playback.play(replay), :draws))
   expect least.setup.lineup == [:hare] and least.turns == [[Move.drink], [:drink]]

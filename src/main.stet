@@ -73,13 +73,13 @@ fn cut_file(file: cli.FileOrDash, keep: Symptom?) -> u8 {
   saved = load(file) catch e { return complain(e.message) }
   turns = playback.play(saved)
   symptom = keep else compare.gravest_symptom(turns) else :state
-  if not compare.shows(turns, symptom) {
-    return complain("{file.text()}: nothing to cut, as there's no difference in {symptom.name}")
-  }
 
   // Moves after the end of the race can't matter, however many there are.
   played = Replay { setup: saved.setup, turns: copy saved.turns[..turns.size] }
-  least = cut.smallest(played, smaller => compare.shows(playback.play(smaller), symptom))
+  least = cut.keeping(played, symptom) else return complain(
+    "{file.text()}: nothing to cut, as there's no difference in {symptom.name}"
+  )
+
   remarks = report.comparison(playback.play(least), least.setup.lineup)
   io.write_stdout(least.text() + "\n" + remarks.lines().map(line => "# {line}\n").join(""))
   Exit.ok.code

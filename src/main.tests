@@ -66,6 +66,45 @@ test "cut prints a smaller replay, which check reports in the same words" with s
   })
 }
 
+// README.md shows this.
+const cut_of_sample_25 = """
+  seed 25
+  track .......>..>........>.......................................
+  runners  goat   stoat  badger
+           drink  .      drink
+           drink  .      throw
+           throw  guard  .
+           .      .      drink
+
+  # the outcome changes: the runners end in another order
+  #   The first difference is in turn 4:
+  #                   old             new
+  #     random draws  5               4
+  #     goat speed    29              25
+  #     goat haste    x4 for 2 turns  x3 for 1 turn
+  #     stoat square  15              14
+  #     stoat place   2               3
+  #     badger place  3               2
+  #   The old core gave the goat a fourth stack of haste from a pad, though the limit is three.
+  #   The number of random draws differs in:
+  #             old  new
+  #     turn 4  5    4
+  #   The order after turn 4:
+  #     old  goat (still running), stoat (still running), badger (still running)
+  #     new  goat (still running), badger (still running), stoat (still running)
+
+  """
+
+test "cut keeps the gravest difference, unless it's asked for another" with scenarios {
+  with_tool(() => {
+    saved = run_command("sample 25").stdout
+    expect run_command("cut -", input: saved) == CommandResult { stdout: cut_of_sample_25 }
+    for_draws = run_command("cut - --keep draws", input: saved).stdout
+    expect for_draws != cut_of_sample_25
+    expect for_draws.contains("\n#   The number of random draws differs in:\n")
+  })
+}
+
 test "cut refuses a replay that doesn't show the difference" with scenarios {
   with_tool(() => {
     expect run_command("cut calm") == CommandResult {
@@ -74,6 +113,10 @@ test "cut refuses a replay that doesn't show the difference" with scenarios {
     }
 
     expect run_command("cut hasty --keep order").exit_code == 2
+    expect run_command("cut broken") == CommandResult {
+      exit_code: 2,
+      stderr: "linger: broken:4: a move is one of . sprint drink throw guard\n",
+    }
   })
 }
 
