@@ -55,6 +55,22 @@ spec fn takes_one_thing(replay: Replay, cut: Cut) -> Bool {
   }
 }
 
+spec fn special_squares(replay: Replay) -> Int {
+  replay.setup.track.count(square => square != :grass)
+}
+
+spec fn special_moves(replay: Replay) -> Int {
+  replay.turns.sum(moves => moves.count(move => move != :run))
+}
+
+spec fn rows_and_lanes(replay: Replay) -> Int { replay.turns.size + replay.setup.lineup.size }
+
+spec fn is_smaller(a: Replay, b: Replay) -> Bool {
+  rows_and_lanes(a) < rows_and_lanes(b)
+    or (rows_and_lanes(a) == rows_and_lanes(b)
+      and special_squares(a) + special_moves(a) < special_squares(b) + special_moves(b))
+}
+
 // Splits 0..size into one piece, then two, and so on down to single items, each time from the end.
 fn spans(size: Size) -> List<(Size, Size)> {
   claim every at in 0..size { result.has((at, at + 1)) }
@@ -98,6 +114,7 @@ fn plain_runs(turns: Size, lanes: Size) -> List<Cut> {
 // The largest cuts come first. Each run of them goes backward, so that making one doesn't move
 // what the next refers to.
 fn cuts_to_try(replay: Replay) -> List<Cut> {
+  claim terminates
   claim every cut: Cut {
     if takes_one_thing(replay, cut) { result.has(cut) }
   }
@@ -118,6 +135,7 @@ fn cuts_to_try(replay: Replay) -> List<Cut> {
 // Returns none if earlier cuts have left nothing for this one to take.
 fn after_cut(replay: Replay, cut: Cut) -> Replay? {
   claim if result is some(smaller) { is_after_cut(smaller, replay, cut) }
+  claim if result is some(smaller) { is_smaller(smaller, replay) }
   claim if takes_one_thing(replay, cut) { result is not none }
 
   var turns = replay.turns
@@ -125,7 +143,7 @@ fn after_cut(replay: Replay, cut: Cut) -> Replay? {
   var lineup = copy replay.setup.lineup[..]
   match cut {
     :drop_turns(from, to) => {
-      if to > turns.size { return none }
+      if from == to or to > turns.size { return none }
       turns.remove_range(from, to)
     }
     :drop_runner(lane) => {
@@ -178,6 +196,8 @@ fn smallest(replay: Replay, still_shows: fn(Replay) -> Bool) -> Replay? {
   if not ask(replay, still_shows) { return none }
   var best = replay
   loop {
+    // This stands in for `claim terminates`, which can't be made of a function that calls C.
+    decreases (rows_and_lanes(best), special_squares(best) + special_moves(best))
     invariant was_accepted(best)
 
     var has_cut = false
@@ -185,6 +205,7 @@ fn smallest(replay: Replay, still_shows: fn(Replay) -> Bool) -> Replay? {
     cuts = cuts_to_try(best)
     for at, cut in cuts {
       invariant was_accepted(best)
+      invariant if has_cut { is_smaller(best, start) }
       invariant has_cut
         or (best == start and every done in cuts[..at] {
           if takes_one_thing(start, done) { was_refused(start, done) }
