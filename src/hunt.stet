@@ -40,6 +40,10 @@ fn Tally.add(edit self, seed: u32, turns: [Turn], lineup: Lineup) {
 }
 
 pub fn search(first_seed: u32, last_seed: u32) -> Tally {
+  // No match that differs is left out of the exit code.
+  claim result.has_differences()
+    == any playback.play(_) returned turns { not compare.always_agree(turns) }
+
   var tally = Tally {}
   for seed in first_seed..=last_seed {
     saved = sample.record(seed)

@@ -55,6 +55,24 @@ fn complain(message: Str) -> u8 {
 }
 
 fn check_file(file: cli.FileOrDash) -> u8 {
+  // It plays the replay that it read, and the report and the exit code are both about those turns.
+  claim before playback.play(played) {
+    any load(_) returned saved { saved == played }
+  }
+
+  claim if succeeds and load failed _ { result == 2 }
+  claim if succeeds and load never failed {
+    any playback.play(played) returned turns {
+      result == (if compare.always_agree(turns) { 0 } else { 1 })
+        and any report.comparison(compared, lineup) returned text {
+          compared == turns
+            and lineup == played.setup.lineup
+            and io.printed() is some(out)
+            and out.ends_with(text)
+        }
+    }
+  }
+
   saved = load(file) catch e { return complain(e.message) }
   turns = playback.play(saved)
   name = printf.replace_control_chars(file.text())
@@ -64,6 +82,14 @@ fn check_file(file: cli.FileOrDash) -> u8 {
 
 // A replay that can't be read doesn't stop the others from being checked.
 fn check_files(files: Files) -> u8 {
+  // Every file is checked, and none is hidden behind a better one's exit code.
+  claim before check_file(file) { files.get(check_file.calls.size) == file }
+  claim if succeeds {
+    check_file.calls.size == files.size
+      and (every check_file(_) returned code { code <= result })
+      and any check_file(_) returned code { code == result }
+  }
+
   var code = Exit.ok.code
   for file in files { code = max(code, check_file(file)) }
   code
