@@ -2,6 +2,7 @@
 
 ## Open questions
 - **Should the new rules copy the old core's bugs?** The spec wants saved replays to keep working, and it also wants effects to keep to their limits and wear off completely. Where the old core breaks one of those two rules, both can't be had. The new rules keep the limits and the base values, and the command reports each replay that this changes. The studio has to decide what to do with those replays.
+- **Does rule 5 let off grip that has drifted before rule 3 is broken?** The old core gives a hare too much grip as soon as its fatigue ends, even while another effect lasts. A replay can stop before that effect ends, as a hare's `sprint`, `sprint`, `guard` on grass does with seed 14. It then differs, though the old core hasn't yet broken rule 3 to the letter. The new rules don't copy the drift for those turns, and the command reports such a replay under the grip bug.
 
 ## Rules that must always hold
 1. If the two versions draw different numbers of random values in a turn, that turn is reported.

@@ -1,7 +1,9 @@
+import random
+import ./game { Animal, Effect, Move, Setup, Square, max_track }
 import ./matches { Pattern }
 import ./old_bugs
 import ./playback
-import ./replay
+import ./replay { Replay }
 
 fn play(text: Str) -> List<Turn> { playback.play(replay.parse(text)) }
 
@@ -60,4 +62,34 @@ test "the versions agree until the very turn in which a bug of the old core show
   expect first_difference(turns)
     == turns.find_where(turn => not old_bugs.seen_in(turn.older, replay.setup.lineup).is_empty())
   expect turns.all(turn => old_bugs.seen_in(turn.newer, replay.setup.lineup).is_empty())
+}
+
+// A pattern repeats itself, and often meets a bug early. These matches are as large as the core
+// holds, and have no hare, whose grip drifts. Their few pads seldom give a fourth stack of haste.
+test "the versions agree through long matches, until a pad gives a fourth stack" {
+  set_time_limit(120s)  // Each match makes thousands of calls into the core's process.
+  seed = u32(each(1..=20))
+  var rng = random.new(seed), lineup: List<Animal> = [:fox, :stoat, :goat, :badger, :toad]
+  rng.shuffle(edit lineup)
+  squares: List<Square> =
+    [:pad, :clover] + List.filled(8, Square.puddle) + List.filled(8, Square.grass)
+  track = List.filled_by(max_track, _ => squares[rng.below(squares.size)])
+  moves: List<Move> = [:run, :run, :sprint, :sprint, :drink, :drink, :throw, :throw, :throw, :guard]
+  saved = Replay {
+    setup: Setup { seed, track, lineup },
+    turns: List.filled_by(100, _ => lineup.map(_ => moves[rng.below(moves.size)])),
+  }
+
+  turns = playback.play(saved)
+  expect first_difference(turns) == turns.find_where(turn => {
+    turn.older.conditions.any(condition => condition.statuses[Int(Effect.haste)].stacks > 3)
+  })
+}
+
+// This is the second open question in NOTES.md.
+test "drifting grip is reported at once, though another effect has yet to end" {
+  turns = play("seed 14\ntrack {".".repeat(60)}\nrunners hare\nsprint\nsprint\nguard")
+  expect first_difference(turns) == 2 and turns.size == 3
+  expect old_bugs.seen_in(turns[2].older, [:hare]) == [(:hare, :extra_grip)]
+  expect turns.all(turn => turn.older.conditions[0].statuses.any(status => status.stacks > 0))
 }
