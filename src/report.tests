@@ -1,3 +1,5 @@
+import arrays
+import ./game { Abilities, Condition }
 import ./matches { Pattern }
 import ./playback
 import ./replay
@@ -40,4 +42,45 @@ test "the report names the old core's grip bug" {
   saved = replay.parse("seed 1\ntrack {".".repeat(200)}\nrunners hare\n{"sprint\n".repeat(20)}")
   expect comparison(playback.play(saved), [:hare])
     .contains("The old core gave the hare back more grip than fatigue took from it.")
+}
+
+test "the report shows every ability and effect that differs, under its own runner" {
+  var turns = playback.play(replay.parse("seed 1\ntrack {".".repeat(20)}\nrunners toad hare\n. ."))
+  turns[0].newer.conditions[1] = Condition {
+    abilities: Abilities { speed: 1, grip: 2, aim: 3 },
+    statuses: arrays.map([1, 2, 3, 4, 5], stacks => Status { stacks: u8(stacks), turns_left: 6 }),
+  }
+
+  expect comparison(turns, [:toad, :hare]) == """
+    a runner differs, but the outcome holds
+      The first difference is in turn 1:
+                       old   new
+        hare speed     15    1
+        hare grip      25    2
+        hare aim       50    3
+        hare haste     none  x1 for 6 turns
+        hare mud       none  x2 for 6 turns
+        hare immunity  none  x3 for 6 turns
+        hare fatigue   none  x4 for 6 turns
+        hare stuck     none  x5 for 6 turns
+      No known bug of the old core shows, so suspect the new rules.
+      The order after turn 1:
+        old  hare (still running), toad (still running)
+        new  hare (still running), toad (still running)
+
+    """
+}
+
+test "the report ends with the last turn's order, and says who hasn't finished" {
+  var turns = playback.play(replay.parse("seed 1\ntrack ........\nrunners toad hare\n. .\nguard ."))
+  turns[0].newer.conditions[0].abilities.aim += 1
+  turns[1].newer.standings[0].has_finished = true
+  text = comparison(turns, [:toad, :hare])
+  expect text.starts_with("the outcome changes: a runner finishes in only one version\n")
+  expect text.ends_with("""
+      The order after turn 2:
+        old  hare, toad (still running)
+        new  hare, toad
+
+    """)
 }

@@ -28,3 +28,9 @@ expect_text out 'a fourth stack of haste'
 
 expect_exit 2 "$PROGRAM" check missing
 expect_text err 'no such file or folder'
+
+# A report that couldn't be written mustn't pass for "the same".
+if [ -c /dev/full ]; then
+  expect_exit 2 sh -c '"$0" check calm > /dev/full' "$PROGRAM"
+  expect_text err 'linger: '
+fi
