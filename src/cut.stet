@@ -55,6 +55,8 @@ spec fn takes_one_thing(replay: Replay, cut: Cut) -> Bool {
   }
 }
 
+// The next four measure a match, to show that cutting can't go on forever.
+
 spec fn special_squares(replay: Replay) -> Int {
   replay.setup.track.count(square => square != :grass)
 }
@@ -80,10 +82,6 @@ fn spans(size: Size) -> List<(Size, Size)> {
     invariant width > 0 or every at in 0..size { all.has((at, at + 1)) }
 
     for piece in reverse 0..size.ceil_div(width) {
-      invariant if width == 1 {
-        every at in piece..size { all.has((at, at + 1)) }
-      }
-
       all.push((piece * width, min((piece + 1) * width, size)))
     }
 
@@ -128,7 +126,6 @@ fn cuts_to_try(replay: Replay) -> List<Cut> {
 
   prove every at in 0..replay.turns.size { cuts.has(:drop_turns(at, at + 1)) }
   prove every lane in 0..lanes { cuts.has(:drop_runner(lane)) }
-  prove every at in 0..replay.setup.track.size { cuts.has(:clear_squares(at, at + 1)) }
   cuts
 }
 

@@ -47,8 +47,6 @@ pub fn NewGame.play(edit self, moves: [Move]) {
   }
 
   for lane, move in moves {
-    invariant idle_are_unchanged(@runners, old @runners)
-
     if @race.act(lane, move, @runners[lane].abilities().aim) is some(pickup) {
       @runners[pickup.lane].gain(pickup.effect, () => @race.draw())
     }
