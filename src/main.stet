@@ -117,6 +117,11 @@ fn print_sample(seed: u32) -> u8 {
 }
 
 fn hunt_samples(options: HuntOptions) -> u8 {
+  claim if succeeds {
+    result
+      == if any playback.play(_) returned turns { not compare.always_agree(turns) } { 1 } else { 0 }
+  }
+
   tally = hunt.search(options.from, options.to)
   io.write_stdout(tally.text())
   if tally.has_differences() { Exit.differs.code } else { Exit.ok.code }
