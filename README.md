@@ -70,21 +70,37 @@ A replay has a `seed` (0 to 4294967295), a `track` and its `runners`, and then a
 
 ## What's proved
 
-Under the new rules, whatever the C core returns:
-- An effect never stacks past its limit.
-- When all of a runner's effects have ended, its abilities are exactly the base values that it began with.
+These hold whatever the C core returns. They're about runs that don't panic.
+
+**The new rules**
+- In every turn that's compared, no effect is past its limit, and a runner who has no effects has exactly the base values that the core gave for its own animal.
 - A runner who picks up nothing for seven turns has no effects left, triggered ones included.
 - An immune runner is never muddy or stuck, and nobody is both hasted and muddy.
 
-Given the turns that were recorded from the two versions:
-- A match is called the same exactly when they agree after every turn, and the first difference that's found really is the first.
-- The list of turns whose draws differ has every such turn, and no other.
+**Playing a replay**
+- Both versions start from the replay's setup and get its turns in order, until the moves run out or both races are over.
+- Every one of those turns is recorded, as each version stood just after it. A turn's draws are how far the core's count rose in that turn alone.
+
+**The report**
+- A match is called the same exactly when the versions agree after every turn, and the first difference that's found really is the first.
+- The verdict names the gravest kind of difference that the match has. It says "the outcome changes" exactly when a runner's last place or finish differs, and the report begins with it.
+- Whatever the verdict, the table of draws is given a row for each turn whose draws differ, once and in order, and for no other. Their wording and layout are only tested.
+- `check` goes through every file, and prints the report of each replay that it can read. Its code for a file is 0 if the versions always agree, 1 if they don't and 2 if it can't be read, and the worst one counts. `hunt`'s code is 1 exactly when a match that it played differs.
+
+**Cutting**
+- The cut match was played from the start, and showed the difference that was asked for.
+- Every match that has one turn, runner, move or square less was played too, and none of those showed it. The last runner always stays, and a shorter match may still exist.
+- The cutter only takes things away, and can't go on forever. It only refuses a match that it has played without seeing the difference.
+
+The proofs about cutting speak of the plays that the cutter made. That a later play gives the same result depends on the C core.
 
 ## What's only tested
 
-- Recording those turns, counting the draws, choosing among the four kinds of difference, and printing the report.
-- The numbers in the table above, and that the new rules match the old core, draw for draw, until one of its two bugs shows.
-- That a cut match still shows its difference, and that no one turn, runner, move or square can be taken from it. It may not be the shortest such match.
-- Reading and writing replays.
+- That the C core counts its draws from zero, gives each animal the right base values, and plays a match the same way every time.
+- That the new rules match the old core, draw for draw, until one of its two bugs shows. That covers the table of effects above, apart from its limits.
+- The wording and layout of the report below its verdict, and which bug it blames.
+- Which difference `cut` keeps, that it can drop the moves after the race's end before it begins, and what it prints.
+- Reading and writing replays, making samples, and `hunt`'s seeds and counts.
+- The command line, and that the program exits with its command's code, or with 2 if output is lost.
 
 Nothing is proved about the C code. It runs in a sandbox, and each of its answers is checked against its type at run time.
