@@ -1,5 +1,4 @@
-import arrays
-import ./game { Abilities, Condition }
+import ./game { Abilities }
 import ./matches { Pattern }
 import ./playback
 import ./replay
@@ -46,9 +45,10 @@ test "the report names the old core's grip bug" {
 
 test "the report shows every ability and effect that differs, under its own runner" {
   var turns = playback.play(replay.parse("seed 1\ntrack {".".repeat(20)}\nrunners toad hare\n. ."))
-  turns[0].newer.conditions[1] = Condition {
-    abilities: Abilities { speed: 1, grip: 2, aim: 3 },
-    statuses: arrays.map([1, 2, 3, 4, 5], stacks => Status { stacks: u8(stacks), turns_left: 6 }),
+  edit hare = turns[0].newer.conditions[1]
+  hare.abilities = Abilities { speed: 1, grip: 2, aim: 3 }
+  for at in 0..5 {
+    hare.statuses[at] = Status { stacks: u8(at + 1), turns_left: 6 }
   }
 
   expect comparison(turns, [:toad, :hare]) == """
