@@ -105,6 +105,15 @@ test "cut keeps the gravest difference, unless it's asked for another" with scen
   })
 }
 
+test "cut doesn't say that the outcome changes, of a replay whose outcome holds" with scenarios {
+  with_tool(() => {
+    saved = run_command("sample 399").stdout
+    verdict = "the random draws differ, but the outcome holds\n"
+    expect run_command("check -", input: saved).stdout.starts_with("-: {verdict}")
+    expect run_command("cut -", input: saved).stdout.contains("\n# {verdict}")
+  })
+}
+
 test "cut refuses a replay that doesn't show the difference" with scenarios {
   with_tool(() => {
     expect run_command("cut calm") == CommandResult {
