@@ -231,6 +231,17 @@ pub fn keeping(replay: Replay, symptom: Symptom) -> Replay? {
     any playback.play(played) returned turns { played == least and has_symptom(turns, symptom) }
   }
 
+  // Its verdict names a difference that the replay really has.
+  claim if result is some(least) {
+    any playback.play(original) returned whole {
+      original == replay and any playback.play(played) returned part {
+        played == least
+          and compare.gravest_symptom(part) is some(verdict)
+          and has_symptom(whole, verdict)
+      }
+    }
+  }
+
   // So has each match that's one turn, runner, move or square smaller, and none of those had it.
   claim if result is some(least) {
     every cut: Cut {
