@@ -44,6 +44,13 @@ pub spec fn has_symptom(turns: [Turn], symptom: Symptom) -> Bool {
   }
 }
 
+// The match has this symptom, and no graver one.
+pub spec fn is_gravest(turns: [Turn], symptom: Symptom) -> Bool {
+  has_symptom(turns, symptom) and every other: Symptom {
+    if Int(other) < Int(symptom) { not has_symptom(turns, other) }
+  }
+}
+
 pub fn first_difference(turns: [Turn]) -> Size? {
   claim (result is none) == every turn in turns { turn.older == turn.newer }
   claim if result is some(at) {
@@ -87,13 +94,7 @@ pub fn shows(turns: [Turn], symptom: Symptom) -> Bool {
 pub fn gravest_symptom(turns: [Turn]) -> Symptom? {
   // A match is called the same exactly when the versions agree after every turn.
   claim (result is none) == every turn in turns { turn.older == turn.newer }
-
-  // The match has the symptom that's named, and no graver one.
-  claim if result is some(named) {
-    has_symptom(turns, named) and every other: Symptom {
-      if Int(other) < Int(named) { not has_symptom(turns, other) }
-    }
-  }
+  claim if result is some(named) { is_gravest(turns, named) }
 
   if first_difference(turns) is none { return none }
   if shows(turns, :order) { return :order }

@@ -3,9 +3,9 @@
 // A cut shifts the later random values and squares, so it's only kept if the match, played again
 // from the start, still shows what was asked for.
 
-import ./compare { Symptom, has_symptom }
+import ./compare { Symptom, has_symptom, is_gravest }
 import ./game { Setup, Square }
-import ./playback
+import ./playback { Turn }
 import ./replay { Replay }
 
 type Cut =
@@ -218,6 +218,20 @@ fn smallest(replay: Replay, still_shows: fn(Replay) -> Bool) -> Replay? {
   }
 }
 
+// A smaller match has the symptom, and its verdict names a difference that the whole match has.
+spec fn stands_for(part: [Turn], whole: [Turn], symptom: Symptom) -> Bool {
+  has_symptom(part, symptom) and every verdict: Symptom {
+    if is_gravest(part, verdict) { has_symptom(whole, verdict) }
+  }
+}
+
+fn is_faithful(part: [Turn], whole: [Turn], symptom: Symptom) -> Bool {
+  claim result == stands_for(part, whole, symptom)
+
+  verdict = compare.gravest_symptom(part) else return false
+  compare.shows(part, symptom) and compare.shows(whole, verdict)
+}
+
 // Returns none if the replay doesn't have the symptom.
 pub fn keeping(replay: Replay, symptom: Symptom) -> Replay? {
   claim if result is none {
@@ -226,37 +240,36 @@ pub fn keeping(replay: Replay, symptom: Symptom) -> Replay? {
     }
   }
 
-  // The cut match has been played from the start, and had the symptom.
-  claim if result is some(least) {
-    any playback.play(played) returned turns { played == least and has_symptom(turns, symptom) }
-  }
-
-  // Its verdict names a difference that the replay really has.
+  // The cut match has been played from the start, and stood for the replay.
   claim if result is some(least) {
     any playback.play(original) returned whole {
       original == replay and any playback.play(played) returned part {
-        played == least
-          and compare.gravest_symptom(part) is some(verdict)
-          and has_symptom(whole, verdict)
+        played == least and stands_for(part, whole, symptom)
       }
     }
   }
 
-  // So has each match that's one turn, runner, move or square smaller, and none of those had it.
+  // So has each match that's one turn, runner, move or square smaller, and none of those did.
   claim if result is some(least) {
-    every cut: Cut {
-      if takes_one_thing(least, cut) {
-        any playback.play(played) returned turns {
-          is_after_cut(played, least, cut) and not has_symptom(turns, symptom)
+    any playback.play(original) returned whole {
+      original == replay and every cut: Cut {
+        if takes_one_thing(least, cut) {
+          any playback.play(played) returned part {
+            is_after_cut(played, least, cut) and not stands_for(part, whole, symptom)
+          }
         }
       }
     }
   }
 
-  found = smallest(replay, smaller => compare.shows(playback.play(smaller), symptom))
+  whole = playback.play(replay)
+  if not compare.shows(whole, symptom) { return none }
+  found = smallest(replay, smaller => is_faithful(playback.play(smaller), whole, symptom))
+    else panic("a match plays the same way every time")
+
   prove every ask(tried, _) returned answer {
-    any playback.play(played) returned turns {
-      played == tried and answer == has_symptom(turns, symptom)
+    any playback.play(played) returned part {
+      played == tried and answer == stands_for(part, whole, symptom)
     }
   }
 
