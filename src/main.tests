@@ -114,6 +114,15 @@ test "cut doesn't say that the outcome changes, of a replay whose outcome holds"
   })
 }
 
+test "cut blames the bug and the runner that check does, if there's only one" with scenarios {
+  (seed, blame) = each((46, "the hare back more grip"), (4, "the stoat a fourth stack"))
+  with_tool(() => {
+    saved = run_command("sample {seed}").stdout
+    expect run_command("check -", input: saved).stdout.contains(blame)
+    expect run_command("cut -", input: saved).stdout.contains(blame)
+  })
+}
+
 test "cut refuses a replay that doesn't show the difference" with scenarios {
   with_tool(() => {
     expect run_command("cut calm") == CommandResult {
