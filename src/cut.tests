@@ -1,6 +1,8 @@
 import ./game { Move }
 import ./matches { Pattern }
+import ./old_bugs
 import ./replay as replays
+import ./sample
 
 test spans {
   0 => []
@@ -78,4 +80,19 @@ test "a busy match is cut to the few moves that overflow haste" {
   expect compare.shows(playback.play(least), :draws)
   expect neighbors(least).all(replay => not compare.shows(playback.play(replay), :draws))
   expect least.setup.lineup == [:hare] and least.turns == [[Move.drink], [:drink]]
+}
+
+test "no runner meets a bug in a cut match that it didn't meet in the replay" {
+  set_time_limit(120s)  // Each cut makes thousands of calls into the core's process.
+  saved = sample.record(u32(each(1..=50)))
+  symptom = each(Symptom.all)
+  whole = playback.play(saved)
+  found = keeping(saved, symptom)
+  expect (found is not none) == compare.shows(whole, symptom)
+
+  least = found else return
+  met = whole.flat_map(turn => old_bugs.seen_in(turn.older, saved.setup.lineup))
+  for turn in playback.play(least) {
+    expect old_bugs.seen_in(turn.older, least.setup.lineup).all(bug => met.has(bug))
+  }
 }
