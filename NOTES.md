@@ -10,7 +10,7 @@
 3. Under the new rules, when all of a runner's effects have ended, its abilities are exactly its base values.
 4. A match is never called the same if the versions differ after any turn.
 5. A saved replay plays just as it did before, unless the old core broke rule 2 or 3 in it.
-6. A cut match still shows the difference, and has no move that it could do without.
+6. A cut match still shows the difference. Its verdict is true of the replay, and no runner meets a bug in it that it didn't meet there. It has no move that it could lose and still do all that.
 
 ## Other rules
 - The code in legacy/ stands for what shipped, so its bugs stay.
@@ -23,5 +23,5 @@
 - Play goes on past a difference, until the moves run out or every runner has finished in both versions. Any later moves have to be well formed, but aren't played.
 - An animal can run in only one lane of a replay.
 - `check` goes on past a replay that it can't read, and then exits with 2.
-- `cut` drops turns and runners, turns moves into plain runs and squares into grass. It keeps the seed and the track's length, so a move may matter only for the random values that it draws. It keeps the kind of difference, though not always the bug behind it, and exits with 2 if the replay doesn't show that kind.
+- `cut` drops turns and runners, turns moves into plain runs and squares into grass. It keeps the seed and the track's length, so a move may matter only for the random values that it draws. It exits with 2 if the replay doesn't show the kind of difference that it's to keep. If the replay meets several bugs, the cut match may keep any of them, and not always the first.
 - `sample` gives the same replay for a seed every time, and `hunt` plays those same replays.

@@ -88,9 +88,10 @@ These hold whatever the C core returns. They're about runs that don't panic.
 - `check` goes through every file, and prints the report of each replay that it can read. Its code for a file is 0 if the versions always agree, 1 if they don't and 2 if it can't be read, and the worst one counts. `hunt`'s code is 1 exactly when a match that it played differs.
 
 **Cutting**
-- The cut match was played from the start, and showed the difference that was asked for.
-- Every match that has one turn, runner, move or square less was played too, and none of those showed it. The last runner always stays, and a shorter match may still exist.
-- The cutter only takes things away, and can't go on forever. It only refuses a match that it has played without seeing the difference.
+- The cut match was played from the start, and showed the difference that was asked for. Its verdict names a difference that the replay has.
+- Each bug that's found in it was found in the replay too, for the same runner. Its first difference is put down to a known bug exactly when the replay's is. Finding the bugs is only tested.
+- Every match that has one turn, runner, move or square less was played too, and none of those did all of that. The last runner always stays, and a shorter match may still exist.
+- The cutter only takes things away, and can't go on forever. It refuses a match exactly when it has played it without seeing the difference.
 
 The proofs about cutting speak of the plays that the cutter made. That a later play gives the same result depends on the C core.
 

@@ -1,10 +1,11 @@
 // Cuts a match down to the moves that matter.
 //
-// A cut shifts the later random values and squares, so it's only kept if the match, played again
-// from the start, still shows what was asked for.
+// A cut shifts the later random values and squares, which can end one divergence and start another.
+// So it's only kept if the match, played again from the start, still stands for the whole one.
 
 import ./compare { Symptom, has_symptom, is_gravest }
 import ./game { Setup, Square }
+import ./old_bugs { Causes }
 import ./playback { Turn }
 import ./replay { Replay }
 
@@ -218,32 +219,52 @@ fn smallest(replay: Replay, still_shows: fn(Replay) -> Bool) -> Replay? {
   }
 }
 
-// A smaller match has the symptom, and its verdict names a difference that the whole match has.
-spec fn stands_for(part: [Turn], whole: [Turn], symptom: Symptom) -> Bool {
-  has_symptom(part, symptom) and every verdict: Symptom {
-    if is_gravest(part, verdict) { has_symptom(whole, verdict) }
+// What playing a match showed.
+data Trial { turns: List<Turn>, causes: Causes }
+
+fn try_out(replay: Replay) -> Trial {
+  claim any playback.play(played) returned turns { played == replay and turns == result.turns }
+  claim any old_bugs.causes(turns, lineup) returned causes {
+    turns == result.turns and lineup == replay.setup.lineup and causes == result.causes
   }
+
+  turns = playback.play(replay)
+  causes = old_bugs.causes(turns, replay.setup.lineup)
+  Trial { turns, causes }
 }
 
-fn is_faithful(part: [Turn], whole: [Turn], symptom: Symptom) -> Bool {
+// The smaller match has the symptom, and tells nothing false of the whole one. Its verdict names a
+// difference that the whole has, and its runners only meet bugs that they met there. It casts
+// suspicion on the new rules exactly when the whole does.
+spec fn stands_for(part: Trial, whole: Trial, symptom: Symptom) -> Bool {
+  has_symptom(part.turns, symptom)
+    and (every verdict: Symptom {
+      if is_gravest(part.turns, verdict) { has_symptom(whole.turns, verdict) }
+    })
+    and (every bug in part.causes.bugs { whole.causes.bugs.has(bug) })
+    and part.causes.is_unexplained == whole.causes.is_unexplained
+}
+
+fn is_faithful(part: Trial, whole: Trial, symptom: Symptom) -> Bool {
   claim result == stands_for(part, whole, symptom)
 
-  verdict = compare.gravest_symptom(part) else return false
-  compare.shows(part, symptom) and compare.shows(whole, verdict)
+  verdict = compare.gravest_symptom(part.turns) else return false
+  compare.shows(part.turns, symptom)
+    and compare.shows(whole.turns, verdict)
+    and part.causes.bugs.all(bug => whole.causes.bugs.has(bug))
+    and part.causes.is_unexplained == whole.causes.is_unexplained
 }
 
 // Returns none if the replay doesn't have the symptom.
 pub fn keeping(replay: Replay, symptom: Symptom) -> Replay? {
-  claim if result is none {
-    any playback.play(played) returned turns {
-      played == replay and not has_symptom(turns, symptom)
-    }
+  claim any try_out(original) returned whole {
+    original == replay and (result is not none) == has_symptom(whole.turns, symptom)
   }
 
   // The cut match has been played from the start, and stood for the replay.
   claim if result is some(least) {
-    any playback.play(original) returned whole {
-      original == replay and any playback.play(played) returned part {
+    any try_out(original) returned whole {
+      original == replay and any try_out(played) returned part {
         played == least and stands_for(part, whole, symptom)
       }
     }
@@ -251,10 +272,10 @@ pub fn keeping(replay: Replay, symptom: Symptom) -> Replay? {
 
   // So has each match that's one turn, runner, move or square smaller, and none of those did.
   claim if result is some(least) {
-    any playback.play(original) returned whole {
+    any try_out(original) returned whole {
       original == replay and every cut: Cut {
         if takes_one_thing(least, cut) {
-          any playback.play(played) returned part {
+          any try_out(played) returned part {
             is_after_cut(played, least, cut) and not stands_for(part, whole, symptom)
           }
         }
@@ -262,13 +283,13 @@ pub fn keeping(replay: Replay, symptom: Symptom) -> Replay? {
     }
   }
 
-  whole = playback.play(replay)
-  if not compare.shows(whole, symptom) { return none }
-  found = smallest(replay, smaller => is_faithful(playback.play(smaller), whole, symptom))
+  whole = try_out(replay)
+  if not compare.shows(whole.turns, symptom) { return none }
+  found = smallest(replay, smaller => is_faithful(try_out(smaller), whole, symptom))
     else panic("a match plays the same way every time")
 
   prove every ask(tried, _) returned answer {
-    any playback.play(played) returned part {
+    any try_out(played) returned part {
       played == tried and answer == stands_for(part, whole, symptom)
     }
   }

@@ -96,3 +96,13 @@ test "no runner meets a bug in a cut match that it didn't meet in the replay" {
     expect old_bugs.seen_in(turn.older, least.setup.lineup).all(bug => met.has(bug))
   }
 }
+
+test "a mistake in the new rules isn't cut away in favor of a known bug that comes after it" {
+  known = try_out(replays.parse(matches.fourth_haste))
+  var turns = known.turns
+  turns[0].newer.conditions[0].abilities.aim += 1
+  mistaken = Trial { turns, causes: old_bugs.causes(turns, [:hare]) }
+  expect mistaken.causes == Causes { bugs: [(:hare, :fourth_haste)], is_unexplained: true }
+  expect is_faithful(mistaken, mistaken, :state) and is_faithful(known, known, :state)
+  expect not is_faithful(known, mistaken, :state)
+}

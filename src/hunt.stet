@@ -34,9 +34,7 @@ fn Tally.add(edit self, seed: u32, turns: [Turn], lineup: Lineup) {
     some(symptom) => @by_symptom[Int(symptom)].add(seed)
   }
 
-  if compare.first_difference(turns) is some(at) {
-    if old_bugs.seen_in(turns[at].older, lineup).is_empty() { @unexplained.add(seed) }
-  }
+  if old_bugs.is_unexplained(turns, lineup) { @unexplained.add(seed) }
 }
 
 pub fn search(first_seed: u32, last_seed: u32) -> Tally {

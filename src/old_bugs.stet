@@ -3,9 +3,10 @@
 // The numbers here are the old core's own. If they came from the new rules, a mistake in those
 // would be blamed on the old core.
 
+import ./compare
 import ./core { Core }
 import ./game { Abilities, Animal, Condition, Effect, Lineup }
-import ./playback { Frame }
+import ./playback { Frame, Turn }
 
 pub type Bug =
   | fourth_haste  // a boost pad tests the limit of three with > in place of >=
@@ -31,4 +32,25 @@ pub fn seen_in(frame: Frame, lineup: Lineup) -> List<(Animal, Bug)> {
   }
 
   seen
+}
+
+// The versions differ, and no known bug shows in the turn where they first do.
+pub fn is_unexplained(turns: [Turn], lineup: Lineup) -> Bool {
+  compare.first_difference(turns) is some(at) and seen_in(turns[at].older, lineup).is_empty()
+}
+
+// `bugs` has those of every turn, since a later bug may be the one that changes the outcome.
+pub data Causes { bugs: List<(Animal, Bug)>, is_unexplained: Bool }
+
+pub fn causes(turns: [Turn], lineup: Lineup) -> Causes {
+  var bugs = List<(Animal, Bug)>()
+  for lane, animal in lineup {
+    base = Core.base_abilities(animal)
+    for bug in Bug.all {
+      is_met = turns.any(turn => bug.shows_in(turn.older.conditions[lane], base))
+      if is_met { bugs.push((animal, bug)) }
+    }
+  }
+
+  Causes { bugs, is_unexplained: is_unexplained(turns, lineup) }
 }
