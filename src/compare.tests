@@ -40,7 +40,6 @@ test "the outcome changes if the moves now run out short of the finish" {
   expect gravest_symptom(turns) == :draws
 }
 
-// The claims take the ranking from the order of Symptom's cases, so this pins that order.
 test "a change of order outranks a lost finish, which outranks the draws" {
   var turn = play("seed 1\ntrack {".".repeat(20)}\nrunners hare toad fox\n. . .")[0]
   turn.newer.conditions[2].abilities.aim += 1

@@ -23,6 +23,11 @@ fn verdict(turns: [Turn]) -> Str {
   claim result.starts_with("the outcome changes") == not outcome_holds
   claim result.ends_with("the outcome holds") == (outcome_holds and not compare.always_agree(turns))
 
+  // The words are those for the gravest difference, whatever the order of Symptom's cases.
+  claim result.ends_with("in another order") == not compare.end_in_same_order(turns)
+  claim result.starts_with("the random draws differ")
+    == (outcome_holds and not compare.draw_alike(turns))
+
   headline(compare.gravest_symptom(turns))
 }
 
