@@ -79,6 +79,7 @@ These hold whatever the C core returns. They're about runs that don't panic.
 
 **Playing a replay**
 - Both versions start from the replay's setup and get its turns in order, until the moves run out or both races are over.
+- The new version hands the core that setup and each runner's own move, once to act and once to move. Until a runner picks something up in a turn, the core gets the aim and speed that it showed after the last one.
 - Every one of those turns is recorded, as each version stood just after it. A turn's draws are how far the core's count rose in that turn alone.
 
 **The report**

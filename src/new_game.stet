@@ -19,6 +19,7 @@ pub spec fn are_bases_of(bases: [Abilities], lineup: [Animal]) -> Bool {
 
 pub fn NewGame.start(setup: Setup) -> NewGame {
   claim are_bases_of(result.bases(), setup.lineup)
+  claim before Race.start(given) { given == setup }
 
   runners = setup.lineup.map(animal => Runner(Core.base_abilities(animal)))
   NewGame { race: Race.start(setup), runners }
@@ -40,6 +41,30 @@ spec fn idle_are_unchanged(runners: [Runner], before: [Runner]) -> Bool {
 pub fn NewGame.play(edit self, moves: [Move]) {
   require moves.size == @runners.size
   claim never uses OldRules
+
+  // The core is given each lane's own move, once to act on and then once to move by.
+  claim before Race.act(_, lane, move, _) {
+    lane == Race.act.calls.size and moves.get(lane) == move and Race.step never called
+  }
+
+  claim before Race.step(_, lane, move, _) {
+    lane == Race.step.calls.size and moves.get(lane) == move
+  }
+
+  claim Race.act.calls.size == moves.size and Race.step.calls.size == moves.size
+
+  // Until it picks something up, a runner plays with the abilities that it showed after last turn.
+  claim before Race.act(_, lane, _, aim) {
+    if picks_up_nothing(lane) and (old @runners).get(lane) is some(runner) {
+      aim == runner.abilities().aim
+    }
+  }
+
+  claim before Race.step(_, lane, _, speed) {
+    if picks_up_nothing(lane) and (old @runners).get(lane) is some(runner) {
+      speed == runner.abilities().speed
+    }
+  }
 
   // A runner who picks up nothing is counted down, and isn't given another runner's effect.
   claim every lane, runner in @runners {
@@ -66,6 +91,10 @@ pub fn NewGame.play(edit self, moves: [Move]) {
 pub fn NewGame.snapshot(self) -> Snapshot {
   claim result.conditions.size == @bases().size
   claim every lane, condition in result.conditions { keeps_the_rules(condition, @bases()[lane]) }
+
+  // It shows the game as it really stands.
+  claim any Race.progress(_) returned progress { progress == result.progress }
+  claim every lane, condition in result.conditions { condition == @runners[lane].condition() }
 
   Snapshot { progress: @race.progress(), conditions: @runners.map(runner => runner.condition()) }
 }
