@@ -123,6 +123,16 @@ test "cut blames the bug and the runner that check does, if there's only one" wi
   })
 }
 
+test "check and cut find a difference that only comes late in a long replay" with scenarios {
+  with_tool(() => {
+    start = "seed 1\ntrack {".".repeat(140)}{">".repeat(110)}\nrunners toad\n{"guard\n".repeat(60)}"
+    expect run_command("check -", input: start).stdout == "-: the same after 60 turns\n"
+    saved = start + "drink\n".repeat(12)
+    expect run_command("check -", input: saved).exit_code == 1
+    expect run_command("cut -", input: saved).stdout.contains("the toad a fourth stack")
+  })
+}
+
 test "cut refuses a replay that doesn't show the difference" with scenarios {
   with_tool(() => {
     expect run_command("cut calm") == CommandResult {

@@ -43,6 +43,14 @@ test "the report names the old core's grip bug" {
     .contains("The old core gave the hare back more grip than fatigue took from it.")
 }
 
+test "the report names the first turn that differs, and each runner that met a bug in it" {
+  saved =
+    replay.parse("seed 1\ntrack {">".repeat(100)}\nrunners hare fox\n{"drink drink\n".repeat(5)}")
+  text = comparison(playback.play(saved), saved.setup.lineup)
+  expect text.contains("The first difference is in turn 2:")
+  expect text.contains("The old core gave the {each("hare", "fox")} a fourth stack of haste")
+}
+
 test "the report shows every ability and effect that differs, under its own runner" {
   var turns = playback.play(replay.parse("seed 1\ntrack {".".repeat(20)}\nrunners toad hare\n. ."))
   edit hare = turns[0].newer.conditions[1]
