@@ -3,6 +3,7 @@
 ## Open questions
 - **Should the new rules copy the old core's bugs?** The spec wants saved replays to keep working, and it also wants effects to keep to their limits and wear off completely. Where the old core breaks one of those two rules, both can't be had. The new rules keep the limits and the base values, and the command reports each replay that this changes. The studio has to decide what to do with those replays.
 - **Does rule 5 let off grip that has drifted before rule 3 is broken?** The old core gives a hare too much grip as soon as its fatigue ends, even while another effect lasts. A replay can stop before that effect ends, as a hare's `sprint`, `sprint`, `guard` on grass does with seed 14. It then differs, though the old core hasn't yet broken rule 3 to the letter. The new rules don't copy the drift for those turns, and the command reports such a replay under the grip bug.
+- **Should a cut match run to the finish?** A replay that stops short still has an order, so `cut` usually ends a change of order in mid-race, and still calls it a change of outcome. The runners who swap may not be those who did in the replay: in sample 25 the goat and the stoat swap at the finish, and in its cut the stoat and the badger do after four turns. Keeping the same swap at the finish would be truer to the replay, but would give longer matches.
 
 ## Rules that must always hold
 1. If the two versions draw different numbers of random values in a turn, that turn is reported.

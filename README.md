@@ -12,7 +12,7 @@ Build it with `stet build`, which needs a C compiler. That writes tmp/main, and 
     tmp/main cut final.replay --keep draws   # keep another kind of difference
     tmp/main hunt --from 1 --to 1000         # compare many samples, and count the verdicts
 
-`check` and `hunt` exit with 0 if everything is the same, and with 1 if anything differs. Any command exits with 2 if it can't do its job. The first `cut` above prints:
+`check` and `hunt` exit with 0 if everything is the same, and with 1 if anything differs. Any command exits with 2 if it can't do its job, or with 101 if it or the core's process crashes. The first `cut` above prints:
 
     seed 25
     track .......>..>........>.......................................
@@ -92,7 +92,7 @@ These hold whatever the C core returns. They're about runs that don't panic.
 - The cut match was played from the start, and showed the difference that was asked for. Its verdict names a difference that the replay has.
 - Each bug that's found in it was found in the replay too, for the same runner. Its first difference is put down to a known bug exactly when the replay's is. Finding the bugs is only tested.
 - Every match that has one turn, runner, move or square less was played too, and none of those did all of that. The last runner always stays, and a shorter match may still exist.
-- The cutter only takes things away, and can't go on forever. It refuses a match exactly when it has played it without seeing the difference.
+- The cutter only takes things away, and runs out of cuts to try. That each play ends is only tested. The cutter refuses a match exactly when it has played it without seeing the difference.
 
 The proofs about cutting speak of the plays that the cutter made. That a later play gives the same result depends on the C core.
 
@@ -103,6 +103,6 @@ The proofs about cutting speak of the plays that the cutter made. That a later p
 - The wording and layout of the report below its verdict, and which bug it blames.
 - Which difference `cut` keeps, that it can drop the moves after the race's end before it begins, and what it prints.
 - Reading and writing replays, making samples, and `hunt`'s seeds and counts.
-- The command line, and that the program exits with its command's code, or with 2 if output is lost.
+- The command line, and that the program exits with its command's code, or with 2 if that command's output is lost.
 
 Nothing is proved about the C code. It runs in a sandbox, and each of its answers is checked against its type at run time.
