@@ -29,6 +29,8 @@ pub type Tally {
 }
 
 fn Tally.add(edit self, seed: u32, turns: [Turn], lineup: Lineup) {
+  claim @has_differences() == (old @has_differences() or not compare.always_agree(turns))
+
   match compare.gravest_symptom(turns) {
     none => @same.add(seed)
     some(symptom) => @by_symptom[Int(symptom)].add(seed)
