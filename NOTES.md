@@ -1,8 +1,6 @@
 # Notes
 
 ## Open questions
-- **Should the new rules copy the old core's bugs?** The spec wants saved replays to keep working, and it also wants effects to keep to their limits and wear off completely. Where the old core breaks one of those two rules, both can't be had. The new rules keep the limits and the base values, and the command reports each replay that this changes. The studio has to decide what to do with those replays.
-- **Does rule 5 let off grip that has drifted before rule 3 is broken?** The old core gives a hare too much grip as soon as its fatigue ends, even while another effect lasts. A replay can stop before that effect ends, as a hare's `sprint`, `sprint`, `guard` on grass does with seed 14. It then differs, though the old core hasn't yet broken rule 3 to the letter. The new rules don't copy the drift for those turns, and the command reports such a replay under the grip bug.
 - **Should a cut match run to the finish?** A replay that stops short still has an order, so `cut` usually ends a change of order in mid-race, and still calls it a change of outcome. The runners who swap may not be those who did in the replay: in sample 25 the goat and the stoat swap at the finish, and in its cut the stoat and the badger do after four turns. Keeping the same swap at the finish would be truer to the replay, but would give longer matches.
 
 ## Rules that must always hold
@@ -10,11 +8,11 @@
 2. Under the new rules, an effect never stacks past its limit.
 3. Under the new rules, when all of a runner's effects have ended, its abilities are exactly its base values.
 4. A match is never called the same if the versions differ after any turn.
-5. A saved replay plays just as it did before, unless the old core broke rule 2 or 3 in it.
+5. A saved replay plays just as it did before, unless the old core broke rule 2 or 3 in it. The grip bug counts as breaking rule 3 from the turn in which fatigue gives back too much, even while another effect lasts.
 6. A cut match still shows the difference. Its verdict is true of the replay, and no runner meets a bug in it that it didn't meet there. It has no move that it could lose and still do all that.
 
 ## Other rules
-- The code in legacy/ stands for what shipped, so its bugs stay.
+- The code in legacy/ stands for what shipped, so its two bugs stay. The new rules don't copy them, and each replay that this changes is reported.
 - In a turn everybody acts, then everybody moves, and then effects count down, each in the order of lanes.
 - An effect's stacks all end together. A new stack can put that end off, but one that's refused at the limit changes nothing and draws no duration.
 - An effect that's canceled triggers nothing, and one that's triggered by an expiry gets all of its turns.

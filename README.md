@@ -56,6 +56,8 @@ The old core has two bugs, which the new rules don't copy. A boost pad gives a f
 
 A replay has a `seed` (0 to 4294967295), a `track` and its `runners`, and then a line for each turn with a move for each runner. `#` begins a comment.
 
+A replay that stops at the end of a line is a shorter match. `check` can't tell one from a file that lost its last lines.
+
 - **A track** has up to 250 squares: `.` grass, `>` a pad (haste), `~` a puddle (mud) and `*` clover (immunity).
 - **The runners** are any of hare, fox, stoat, goat, badger and toad. Each has its own speed, grip (the chance of dodging mud) and aim.
 - **A move** is `.` (run), `sprint` (further, but it may cause fatigue), `drink` (haste), `throw` (mud at the nearest runner ahead) or `guard` (immunity). The last three cost distance.

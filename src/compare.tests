@@ -85,7 +85,7 @@ test "the versions agree through long matches, until a pad gives a fourth stack"
   })
 }
 
-// This is the second open question in NOTES.md.
+// Rule 5 in NOTES.md says when the grip bug begins to count.
 test "drifting grip is reported at once, though another effect has yet to end" {
   turns = play("seed 14\ntrack {".".repeat(60)}\nrunners hare\nsprint\nsprint\nguard")
   expect first_difference(turns) == 2 and turns.size == 3
