@@ -123,6 +123,216 @@ test "cut blames the bug and the runner that check does, if there's only one" wi
   })
 }
 
+fn cut_of(saved: Str, options: Str = "") -> Text {
+  result = run_command("cut - {options}", input: saved)
+  expect result.exit_code == 0 and result.stderr == ""
+  result.stdout
+}
+
+test "cut doesn't show a swap of other runners than the replay's" with scenarios {
+  with_tool(() => {
+    saved = """
+      seed 197
+      track .......>....>..
+      runners toad fox goat
+      drink . drink
+      . drink drink
+      . sprint drink
+      . . drink
+      """
+
+    expect cut_of(saved) == """
+      seed 197
+      track .......>....>..
+      runners  toad   fox     goat
+               drink  .       drink
+               .      drink   drink
+               .      sprint  drink
+               .      .       .
+
+      # the outcome changes: the runners end in another order
+      #   The first difference is in turn 3:
+      #                   old             new
+      #     random draws  6               5
+      #     goat speed    29              25
+      #     goat haste    x4 for 3 turns  x3 for 1 turn
+      #   The old core gave the goat a fourth stack of haste from a pad, though the limit is three.
+      #   The number of random draws differs in:
+      #             old  new
+      #     turn 3  6    5
+      #     turn 4  4    5
+      #   The order after turn 4:
+      #     old  toad, fox, goat
+      #     new  fox, toad, goat
+
+      """
+  })
+}
+
+test "cut doesn't show the replay's swap in reverse" with scenarios {
+  with_tool(() => {
+    saved = """
+      seed 62
+      track ...>..>........>.
+      runners badger hare fox
+      sprint . drink
+      drink . drink
+      . drink .
+      . drink .
+      """
+
+    expect cut_of(saved) == """
+      seed 62
+      track ...>...........>.
+      runners  badger  hare   fox
+               sprint  .      drink
+               drink   .      drink
+               .       drink  .
+               .       drink  .
+
+      # the outcome changes: the runners end in another order
+      #   The first difference is in turn 3:
+      #                   old             new
+      #     random draws  5               4
+      #     fox speed     30              26
+      #     fox haste     x4 for 2 turns  x3 for 1 turn
+      #   The old core gave the fox a fourth stack of haste from a pad, though the limit is three.
+      #   The number of random draws differs in:
+      #             old  new
+      #     turn 3  5    4
+      #     turn 4  4    5
+      #   The order after turn 4:
+      #     old  fox, badger, hare
+      #     new  fox, hare, badger
+
+      """
+  })
+}
+
+test "cut doesn't show a lone finish in the other version" with scenarios {
+  with_tool(() => {
+    saved = """
+      seed 45
+      track .............>......>>
+      runners fox stoat
+      . drink
+      drink drink
+      . .
+      drink drink
+      sprint drink
+      """
+
+    expect cut_of(saved) == """
+      seed 45
+      track ....................>.
+      runners  fox     stoat
+               .       drink
+               drink   drink
+               .       .
+               drink   drink
+               sprint  .
+
+      # the outcome changes: a runner finishes in only one version
+      #   The first difference is in turn 4:
+      #                   old             new
+      #     random draws  5               4
+      #     stoat speed   30              26
+      #     stoat haste   x4 for 3 turns  x3 for 2 turns
+      #   The old core gave the stoat a fourth stack of haste from a pad, though the limit is three.
+      #   The number of random draws differs in:
+      #             old  new
+      #     turn 4  5    4
+      #   The order after turn 5:
+      #     old  stoat, fox (still running)
+      #     new  stoat, fox
+
+      """
+  })
+}
+
+test "cut doesn't add a lone finish to the replay's swap" with scenarios {
+  with_tool(() => {
+    saved = """
+      seed 527
+      track ...>....>......
+      runners fox hare
+      throw drink
+      drink drink
+      drink drink
+      . drink
+      """
+
+    expect cut_of(saved) == """
+      seed 527
+      track ...>....>......
+      runners  fox    hare
+               throw  drink
+               .      drink
+               .      drink
+               .      drink
+
+      # the outcome changes: the runners end in another order
+      #   The first difference is in turn 2:
+      #                   old             new
+      #     random draws  5               4
+      #     hare speed    31              27
+      #     hare haste    x4 for 3 turns  x3 for 3 turns
+      #   The old core gave the hare a fourth stack of haste from a pad, though the limit is three.
+      #   The number of random draws differs in:
+      #             old  new
+      #     turn 2  5    4
+      #     turn 4  1    2
+      #   The order after turn 4:
+      #     old  hare, fox
+      #     new  fox, hare
+
+      """
+  })
+}
+
+test "cut adds no swap when it's asked to keep the draws" with scenarios {
+  with_tool(() => {
+    saved = """
+      seed 420
+      track ....>.>..>.........
+      runners toad hare badger
+      drink sprint .
+      drink . drink
+      . . drink
+      . drink drink
+      """
+
+    expect cut_of(saved, "--keep draws") == """
+      seed 420
+      track ....>....>.........
+      runners  toad   hare
+               drink  sprint
+               drink  .
+               .      .
+
+      # the random draws differ, but the outcome holds
+      #   The first difference is in turn 2:
+      #                   old             new
+      #     random draws  5               3
+      #     toad place    1               2
+      #     toad speed    28              24
+      #     toad haste    x4 for 3 turns  x3 for 3 turns
+      #     hare square   9               10
+      #     hare place    2               1
+      #     hare speed    19              15
+      #     hare haste    x1 for 3 turns  none
+      #   The old core gave the toad a fourth stack of haste from a pad, though the limit is three.
+      #   The number of random draws differs in:
+      #             old  new
+      #     turn 2  5    3
+      #   The order after turn 3:
+      #     old  toad (still running), hare (still running)
+      #     new  toad (still running), hare (still running)
+
+      """
+  })
+}
+
 test "check and cut find a difference that only comes late in a long replay" with scenarios {
   with_tool(() => {
     start = "seed 1\ntrack {".".repeat(140)}{">".repeat(110)}\nrunners toad\n{"guard\n".repeat(60)}"
