@@ -1,5 +1,6 @@
 // Decides whether the two versions of a match differ, and how badly.
 
+import ./game { Animal }
 import ./playback { Frame, Turn }
 
 // The gravest comes first. The first two are changes of outcome.
@@ -9,7 +10,14 @@ pub type Symptom =
   | draws   // some turn draws another number of random values
   | state   // anything at all differs after some turn
 
-// What each symptom means, lane by lane. The claims use these terms, and the code doesn't.
+// A change of outcome. It names runners and not lanes, so that two matches can have the same one.
+pub type Change =
+  | swap(runner: Animal, rival: Animal)  // ahead of its rival in the old version, and then behind
+  | old_finish(runner: Animal)           // it has finished in the old version only
+  | new_finish(runner: Animal)           // it has finished in the new version only
+
+// What each symptom and change means, lane by lane. The claims use these terms, and the code
+// doesn't.
 
 pub spec fn always_agree(turns: [Turn]) -> Bool {
   every turn in turns { turn.older == turn.newer }
@@ -48,6 +56,33 @@ pub spec fn has_symptom(turns: [Turn], symptom: Symptom) -> Bool {
 pub spec fn is_gravest(turns: [Turn], symptom: Symptom) -> Bool {
   has_symptom(turns, symptom) and every other: Symptom {
     if Int(other) < Int(symptom) { not has_symptom(turns, other) }
+  }
+}
+
+spec fn is_ahead(frame: Frame, lane: Int, other_lane: Int) -> Bool {
+  frame.standings.get(lane) is some(own)
+    and frame.standings.get(other_lane) is some(other)
+    and own.place < other.place
+}
+
+spec fn is_finished(frame: Frame, lane: Int) -> Bool {
+  frame.standings.get(lane) is some(standing) and standing.has_finished
+}
+
+pub spec fn has_change(turns: [Turn], lineup: [Animal], change: Change) -> Bool {
+  last = turns.last() else return false
+  any lane, animal in lineup {
+    match change {
+      :swap(runner, rival) => animal == runner and any other_lane, other in lineup {
+        other == rival
+          and is_ahead(last.older, lane, other_lane)
+          and is_ahead(last.newer, other_lane, lane)
+      }
+      :old_finish(runner) =>
+        animal == runner and is_finished(last.older, lane) and not is_finished(last.newer, lane)
+      :new_finish(runner) =>
+        animal == runner and is_finished(last.newer, lane) and not is_finished(last.older, lane)
+    }
   }
 }
 

@@ -3,7 +3,7 @@
 // A cut shifts the later random values and squares, which can end one divergence and start another.
 // So it's only kept if the match, played again from the start, still stands for the whole one.
 
-import ./compare { Symptom, has_symptom, is_gravest }
+import ./compare { Change, Symptom, has_change, has_symptom, is_gravest }
 import ./game { Setup, Square }
 import ./old_bugs { Causes }
 import ./playback { Turn }
@@ -277,6 +277,19 @@ pub fn keeping(replay: Replay, symptom: Symptom) -> Replay? {
         if takes_one_thing(least, cut) {
           any try_out(played) returned part {
             is_after_cut(played, least, cut) and not stands_for(part, whole, symptom)
+          }
+        }
+      }
+    }
+  }
+
+  // The cut match has no swap and no lone finish that the replay doesn't have.
+  claim if result is some(least) {
+    any try_out(original) returned whole {
+      original == replay and any try_out(played) returned part {
+        played == least and every change: Change {
+          if has_change(part.turns, least.setup.lineup, change) {
+            has_change(whole.turns, replay.setup.lineup, change)
           }
         }
       }
