@@ -1,7 +1,7 @@
 # Notes
 
 ## Open questions
-- **Should a cut match run to the finish?** A replay that stops short still has an order, so `cut` usually ends a change of order in mid-race, and still calls it a change of outcome. The runners who swap may not be those who did in the replay: in sample 25 the goat and the stoat swap at the finish, and in its cut the stoat and the badger do after four turns. Keeping the same swap at the finish would be truer to the replay, but would give longer matches.
+None.
 
 ## Rules that must always hold
 1. If the two versions draw different numbers of random values in a turn, that turn is reported.
@@ -9,7 +9,7 @@
 3. Under the new rules, when all of a runner's effects have ended, its abilities are exactly its base values.
 4. A match is never called the same if the versions differ after any turn.
 5. A saved replay plays just as it did before, unless the old core broke rule 2 or 3 in it. The grip bug counts as breaking rule 3 from the turn in which fatigue gives back too much, even while another effect lasts.
-6. A cut match still shows the difference. Its verdict is true of the replay, and no runner meets a bug in it that it didn't meet there. It has no move that it could lose and still do all that.
+6. A cut match still shows the difference. Its verdict is true of the replay, it has no swap or lone finish that the replay doesn't have, and no runner meets a bug in it that it didn't meet there. It has no turn, runner, move or square that it could lose and still do all that.
 
 ## Other rules
 - The code in legacy/ stands for what shipped, so its two bugs stay. The new rules don't copy them, and each replay that this changes is reported.

@@ -15,29 +15,34 @@ Build it with `stet build`, which needs a C compiler. That writes tmp/main, and 
 `check` and `hunt` exit with 0 if everything is the same, and with 1 if anything differs. Any command exits with 2 if it can't do its job, or with 101 if it or the core's process crashes. The first `cut` above prints:
 
     seed 25
-    track .......>..>........>.......................................
-    runners  goat   stoat  badger
-             drink  .      drink
-             drink  .      throw
-             throw  guard  .
-             .      .      drink
+    track .......>...........>.......................................
+    runners  goat   stoat  hare   badger
+             drink  .      .      .
+             drink  .      .      throw
+             .      .      .      sprint
+             .      .      throw  sprint
+             throw  .      .      .
+             throw  .      .      .
 
     # the outcome changes: the runners end in another order
     #   The first difference is in turn 4:
-    #                   old             new
-    #     random draws  5               4
-    #     goat speed    29              25
-    #     goat haste    x4 for 2 turns  x3 for 1 turn
-    #     stoat square  15              14
-    #     stoat place   2               3
-    #     badger place  3               2
+    #                    old             new
+    #     random draws   7               6
+    #     goat speed     29              25
+    #     goat haste     x4 for 3 turns  x3 for 1 turn
+    #     stoat square   15              17
+    #     hare square    15              14
+    #     hare place     3               4
+    #     badger square  14              15
+    #     badger place   4               3
     #   The old core gave the goat a fourth stack of haste from a pad, though the limit is three.
     #   The number of random draws differs in:
     #             old  new
-    #     turn 4  5    4
-    #   The order after turn 4:
-    #     old  goat (still running), stoat (still running), badger (still running)
-    #     new  goat (still running), badger (still running), stoat (still running)
+    #     turn 4  7    6
+    #     turn 5  7    6
+    #   The order after turn 6:
+    #     old  goat (still running), stoat (still running), hare (still running), badger (still running)
+    #     new  stoat (still running), goat (still running), hare (still running), badger (still running)
 
 There are four kinds of difference. The verdict names the gravest, which is also the one that `cut` keeps unless it's told otherwise.
 
@@ -47,6 +52,8 @@ There are four kinds of difference. The verdict names the gravest, which is also
 | `finish` | A runner ends past the finish line in only one version. |
 | `draws` | Some turn draws another number of random values. The report lists every such turn. |
 | `state` | Any square, place, ability, effect or number of draws differs after some turn. |
+
+A match's changes of outcome are its swaps and lone finishes after its last played turn. In a swap, a runner is ahead of another in the old version and behind it in the new. In a lone finish, a runner has finished in one version only. Whichever kind is kept, a cut match only has changes that its replay has, for the same runners and the same way round. It needn't have them all, or run to the finish.
 
 ## What it finds
 
@@ -92,6 +99,7 @@ These hold whatever the C core returns. They're about runs that don't panic.
 
 **Cutting**
 - The cut match was played from the start, and showed the difference that was asked for. Its verdict names a difference that the replay has.
+- Each of its swaps and lone finishes is one that the replay has.
 - Each bug that's found in it was found in the replay too, for the same runner. Its first difference is put down to a known bug exactly when the replay's is. Finding the bugs is only tested.
 - Every match that has one turn, runner, move or square less was played too, and none of those did all of that. The last runner always stays, and a shorter match may still exist.
 - The cutter only takes things away, and runs out of cuts to try. That each play ends is only tested. The cutter refuses a match exactly when it has played it without seeing the difference.

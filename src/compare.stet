@@ -136,3 +136,27 @@ pub fn gravest_symptom(turns: [Turn]) -> Symptom? {
   if shows(turns, :finish) { return :finish }
   if shows(turns, :draws) { :draws } else { :state }
 }
+
+pub fn changes_of_outcome(turns: [Turn], lineup: [Animal]) -> List<Change> {
+  claim every change: Change { result.has(change) == has_change(turns, lineup, change) }
+
+  last = turns.last() else return []
+  older = last.older.standings
+  newer = last.newer.standings
+  var changes = List<Change>()
+  for lane, runner in lineup {
+    for other_lane, rival in lineup {
+      was_ahead = older[lane].place < older[other_lane].place
+      is_behind = newer[lane].place > newer[other_lane].place
+      if was_ahead and is_behind { changes.push(:swap(runner, rival)) }
+    }
+
+    match (older[lane].has_finished, newer[lane].has_finished) {
+      (true, false) => changes.push(:old_finish(runner))
+      (false, true) => changes.push(:new_finish(runner))
+      else => {}
+    }
+  }
+
+  changes
+}

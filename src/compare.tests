@@ -52,6 +52,28 @@ test "a change of order outranks a lost finish, which outranks the draws" {
   expect gravest_symptom([turn]) == :order
 }
 
+test "each swap and lone finish is listed, with its runners and its direction" {
+  lineup: List<Animal> = [:hare, :toad, :fox]
+  agreed = play("seed 1\ntrack {".".repeat(20)}\nrunners hare toad fox\nsprint guard .")[0]
+  expect agreed.older.standings.map(standing => standing.place) == [1, 3, 2]
+  var turn = agreed
+  turn.newer.standings.swap(0, 1)
+  turn.older.standings[0].has_finished = true
+  turn.newer.standings[1].has_finished = true
+  turn.older.standings[2].has_finished = true
+  turn.newer.standings[2].has_finished = true
+  expect changes_of_outcome([agreed, turn], lineup) == [
+    :swap(:hare, :toad),
+    :swap(:hare, :fox),
+    :old_finish(:hare),
+    :new_finish(:toad),
+    :swap(:fox, :toad),
+  ]
+
+  expect changes_of_outcome([turn, agreed], lineup) == []
+  expect changes_of_outcome([], lineup) == []
+}
+
 // The old core is the model here, since it shares no effect code with the new rules.
 test "the versions agree until the very turn in which a bug of the old core shows" (
   pattern: Pattern,

@@ -220,7 +220,7 @@ fn smallest(replay: Replay, still_shows: fn(Replay) -> Bool) -> Replay? {
 }
 
 // What playing a match showed.
-data Trial { turns: List<Turn>, causes: Causes }
+data Trial { turns: List<Turn>, causes: Causes, changes: List<Change> }
 
 fn try_out(replay: Replay) -> Trial {
   claim any playback.play(played) returned turns { played == replay and turns == result.turns }
@@ -228,19 +228,24 @@ fn try_out(replay: Replay) -> Trial {
     turns == result.turns and lineup == replay.setup.lineup and causes == result.causes
   }
 
+  claim every change: Change {
+    result.changes.has(change) == has_change(result.turns, replay.setup.lineup, change)
+  }
+
   turns = playback.play(replay)
   causes = old_bugs.causes(turns, replay.setup.lineup)
-  Trial { turns, causes }
+  Trial { turns, causes, changes: compare.changes_of_outcome(turns, replay.setup.lineup) }
 }
 
 // The smaller match has the symptom, and tells nothing false of the whole one. Its verdict names a
-// difference that the whole has, and its runners only meet bugs that they met there. It casts
-// suspicion on the new rules exactly when the whole does.
+// difference that the whole has, its outcome only changes as the whole's does, and its runners only
+// meet bugs that they met there. It casts suspicion on the new rules exactly when the whole does.
 spec fn stands_for(part: Trial, whole: Trial, symptom: Symptom) -> Bool {
   has_symptom(part.turns, symptom)
     and (every verdict: Symptom {
       if is_gravest(part.turns, verdict) { has_symptom(whole.turns, verdict) }
     })
+    and (every change in part.changes { whole.changes.has(change) })
     and (every bug in part.causes.bugs { whole.causes.bugs.has(bug) })
     and part.causes.is_unexplained == whole.causes.is_unexplained
 }
@@ -251,6 +256,7 @@ fn is_faithful(part: Trial, whole: Trial, symptom: Symptom) -> Bool {
   verdict = compare.gravest_symptom(part.turns) else return false
   compare.shows(part.turns, symptom)
     and compare.shows(whole.turns, verdict)
+    and part.changes.all(change => whole.changes.has(change))
     and part.causes.bugs.all(bug => whole.causes.bugs.has(bug))
     and part.causes.is_unexplained == whole.causes.is_unexplained
 }

@@ -69,29 +69,34 @@ test "cut prints a smaller replay, which check reports in the same words" with s
 // README.md shows this.
 const cut_of_sample_25 = """
   seed 25
-  track .......>..>........>.......................................
-  runners  goat   stoat  badger
-           drink  .      drink
-           drink  .      throw
-           throw  guard  .
-           .      .      drink
+  track .......>...........>.......................................
+  runners  goat   stoat  hare   badger
+           drink  .      .      .
+           drink  .      .      throw
+           .      .      .      sprint
+           .      .      throw  sprint
+           throw  .      .      .
+           throw  .      .      .
 
   # the outcome changes: the runners end in another order
   #   The first difference is in turn 4:
-  #                   old             new
-  #     random draws  5               4
-  #     goat speed    29              25
-  #     goat haste    x4 for 2 turns  x3 for 1 turn
-  #     stoat square  15              14
-  #     stoat place   2               3
-  #     badger place  3               2
+  #                    old             new
+  #     random draws   7               6
+  #     goat speed     29              25
+  #     goat haste     x4 for 3 turns  x3 for 1 turn
+  #     stoat square   15              17
+  #     hare square    15              14
+  #     hare place     3               4
+  #     badger square  14              15
+  #     badger place   4               3
   #   The old core gave the goat a fourth stack of haste from a pad, though the limit is three.
   #   The number of random draws differs in:
   #             old  new
-  #     turn 4  5    4
-  #   The order after turn 4:
-  #     old  goat (still running), stoat (still running), badger (still running)
-  #     new  goat (still running), badger (still running), stoat (still running)
+  #     turn 4  7    6
+  #     turn 5  7    6
+  #   The order after turn 6:
+  #     old  goat (still running), stoat (still running), hare (still running), badger (still running)
+  #     new  stoat (still running), goat (still running), hare (still running), badger (still running)
 
   """
 
