@@ -53,6 +53,42 @@ test "check goes on past a replay that it can't read, and exits with 2" with sce
   })
 }
 
+test "a lone carriage return ends a comment, so the moves after it are played" with scenarios {
+  with_tool(() => {
+    start = "seed 14\ntrack {".".repeat(30)}\nrunners hare\n"
+    write_file("heat.replay", start + "# heat one\rsprint\rsprint # tired\r\nguard\r")
+    expect run_command("check heat.replay") == CommandResult {
+      exit_code: 1,
+      stdout: """
+        heat.replay: a runner differs, but the outcome holds
+          The first difference is in turn 3:
+                       old  new
+            hare grip  30   25
+          The old core gave the hare back more grip than fatigue took from it.
+          The order after turn 3:
+            old  hare (still running)
+            new  hare (still running)
+
+        """,
+    }
+
+    expect run_command("cut heat.replay")
+      == CommandResult { stdout: cut_of(start + "sprint\nsprint\nguard\n") }
+  })
+}
+
+test "an error's line number counts each kind of line ending once" with scenarios {
+  command = each("check", "cut")
+  with_tool(() => {
+    saved = "seed 14\r\ntrack {".".repeat(30)}\rrunners hare\n# heat one\r\rsprint\r\njump\n"
+    write_file("heat.replay", saved)
+    expect run_command("{command} heat.replay") == CommandResult {
+      exit_code: 2,
+      stderr: "linger: heat.replay:7: a move is one of . sprint drink throw guard\n",
+    }
+  })
+}
+
 test "cut prints a smaller replay, which check reports in the same words" with scenarios {
   with_tool(() => {
     busy = "seed 1\ntrack .~>>>>>>>>..*...\nrunners hare toad\ndrink .\ndrink .\nsprint guard\n"
