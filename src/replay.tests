@@ -66,3 +66,40 @@ test "the longest track is 250 squares" {
   expect problem_in("seed 1\ntrack {".".repeat(250)}\nrunners fox") is none
   expect problem_in("seed 1\ntrack {".".repeat(251)}\nrunners fox") == (2, :long_track)
 }
+
+table Ending | characters: Str {
+  lf         | "\n"
+  cr_lf      | "\r\n"
+  cr         | "\r"
+}
+
+data Line { move: Move?, has_comment: Bool, ending: Ending }
+
+test "every line is read and counted once, whichever ending it has" (
+  header_endings: [Ending; 3],
+  lines: List<Line>,
+) {
+  var text = "", line_count = 3
+  for at, words in ["seed 1", "track .", "runners fox"] {
+    text += "{words}{header_endings[at].characters}"
+  }
+
+  var turns = List<List<Move>>()
+  for line in lines {
+    var written = ""
+    if line.move is some(move) {
+      turns.push([move])
+      written += move_word(move)
+    }
+
+    if line.has_comment { written += "# guard" }
+    written += line.ending.characters
+
+    // A line feed straight after a carriage return is the rest of that ending, and not a new line.
+    if not (text.ends_with("\r") and written == "\n") { line_count += 1 }
+    text += written
+  }
+
+  expect parse(text) == Replay { setup: Setup { seed: 1, track: [:grass], lineup: [:fox] }, turns }
+  expect problem_in(text + "jump") == (line_count + 1, :bad_move)
+}
