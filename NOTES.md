@@ -10,6 +10,7 @@ None.
 4. A match is never called the same if the versions differ after any turn.
 5. A saved replay plays just as it did before, unless the old core broke rule 2 or 3 in it. The grip bug counts as breaking rule 3 from the turn in which fatigue gives back too much, even while another effect lasts.
 6. A cut match still shows the difference. Its verdict is true of the replay, it has no swap or lone finish that the replay doesn't have, and no runner meets a bug in it that it didn't meet there. It has no turn, runner, move or square that it could lose and still do all that.
+7. A replay gets the same answer whichever of the three line endings each of its lines has.
 
 ## Other rules
 - The code in legacy/ stands for what shipped, so its two bugs stay. The new rules don't copy them, and each replay that this changes is reported.
@@ -20,6 +21,7 @@ None.
 - No ability falls below zero.
 - Runners are placed by who finished in an earlier turn, then by distance, then by the first lane. So a replay that stops short of the finish still has an order.
 - Play goes on past a difference, until the moves run out or every runner has finished in both versions. Any later moves have to be well formed, but aren't played.
+- A carriage return and the line feed straight after it are always one ending, so an error's line number never counts a blank line between them.
 - An animal can run in only one lane of a replay.
 - `check` goes on past a replay that it can't read, and then exits with 2.
 - `cut` drops turns and runners, turns moves into plain runs and squares into grass. It keeps the seed and the track's length, so a move may matter only for the random values that it draws. It exits with 2 if the replay doesn't show the kind of difference that it's to keep. If the replay meets several bugs, the cut match may keep any of them, and not always the first.

@@ -61,7 +61,7 @@ The old core has two bugs, which the new rules don't copy. A boost pad gives a f
 
 ## Replays and the game
 
-A replay has a `seed` (0 to 4294967295), a `track` and its `runners`, and then a line for each turn with a move for each runner. `#` begins a comment.
+A replay has a `seed` (0 to 4294967295), a `track` and its `runners`, and then a line for each turn with a move for each runner. `#` begins a comment. A line ends with a line feed, a carriage return and a line feed, or a lone carriage return, and a replay may mix them. What the program prints has line feeds.
 
 A replay that stops at the end of a line is a shorter match. `check` can't tell one from a file that lost its last lines.
 
@@ -112,7 +112,8 @@ The proofs about cutting speak of the plays that the cutter made. That a later p
 - That the new rules match the old core, draw for draw, until one of its two bugs shows. That covers the table of effects above, apart from its limits.
 - The wording and layout of the report below its verdict, and which bug it blames.
 - Which difference `cut` keeps, that it can drop the moves after the race's end before it begins, and what it prints.
-- Reading and writing replays, making samples, and `hunt`'s seeds and counts.
+- Reading and writing replays, including their line endings and the line numbers in errors.
+- Making samples, and `hunt`'s seeds and counts.
 - The command line, and that the program exits with its command's code, or with 2 if that command's output is lost.
 
 Nothing is proved about the C code. It runs in a sandbox, and each of its answers is checked against its type at run time.

@@ -96,7 +96,9 @@ fn Reader.read_replay(edit self) -> Replay {
 }
 
 pub fn parse(text: Str) -> Replay {
-  var reader = Reader { lines: text.lines() }
+  // `lines` doesn't know the lone CR. CR LF is replaced first, so that it only ends one line.
+  with_line_feeds = text.replace("\r\n", "\n").replace("\r", "\n")
+  var reader = Reader { lines: with_line_feeds.lines() }
   reader.read_replay() catch problem { fail Invalid { line_number: reader.line_number, problem } }
 }
 
