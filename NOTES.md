@@ -11,6 +11,7 @@ None.
 5. A saved replay plays just as it did before, unless the old core broke rule 2 or 3 in it. The grip bug counts as breaking rule 3 from the turn in which fatigue gives back too much, even while another effect lasts.
 6. A cut match still shows the difference. Its verdict is true of the replay, it has no swap or lone finish that the replay doesn't have, and no runner meets a bug in it that it didn't meet there. It has no turn, runner, move or square that it could lose and still do all that.
 7. A replay gets the same answer whichever of the three line endings each of its lines has.
+8. `hunt` counts each seed that it's asked for exactly once.
 
 ## Other rules
 - The code in legacy/ stands for what shipped, so its two bugs stay. The new rules don't copy them, and each replay that this changes is reported.

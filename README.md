@@ -96,6 +96,7 @@ These hold whatever the C core returns. They're about runs that don't panic.
 - The verdict names the gravest kind of difference that the match has. It says "the outcome changes" exactly when a runner's last place or finish differs, and the report begins with it.
 - Whatever the verdict, the table of draws is given a row for each turn whose draws differ, once and in order, and for no other. Their wording and layout are only tested.
 - `check` goes through every file, and prints the report of each replay that it can read. Its code for a file is 0 if the versions always agree, 1 if they don't and 2 if it can't be read, and the worst one counts. `hunt`'s code is 1 exactly when a match that it played differs.
+- `hunt` counts each seed from `--from` to `--to` exactly once, by how that seed's sample played, and the counts of its verdicts add up to the number of seeds.
 
 **Cutting**
 - The cut match was played from the start, and showed the difference that was asked for. Its verdict names a difference that the replay has.
@@ -113,7 +114,7 @@ The proofs about cutting speak of the plays that the cutter made. That a later p
 - The wording and layout of the report below its verdict, and which bug it blames.
 - Which difference `cut` keeps, that it can drop the moves after the race's end before it begins, and what it prints.
 - Reading and writing replays, including their line endings and the line numbers in errors.
-- Making samples, and `hunt`'s seeds and counts.
+- Making samples, which verdict `hunt` counts a match under, and the table that it prints.
 - The command line, and that the program exits with its command's code, or with 2 if that command's output is lost.
 
 Nothing is proved about the C code. It runs in a sandbox, and each of its answers is checked against its type at run time.

@@ -28,7 +28,11 @@ pub type Tally {
   unexplained: Group = Group {},
 }
 
+// The matches under all of the verdicts.
+pub spec fn Tally.total(self) -> Int { @same.count + @by_symptom.sum(group => group.count) }
+
 fn Tally.add(edit self, seed: u32, turns: [Turn], lineup: Lineup) {
+  claim @total() == old @total() + 1
   claim @has_differences() == (old @has_differences() or not compare.always_agree(turns))
 
   match compare.gravest_symptom(turns) {
@@ -43,6 +47,16 @@ pub fn search(first_seed: u32, last_seed: u32) -> Tally {
   // No match that differs is left out of the exit code.
   claim result.has_differences()
     == any playback.play(_) returned turns { not compare.always_agree(turns) }
+
+  // Each seed is counted once, in order, by how its own sample played.
+  claim result.total() == max(Int(last_seed) - first_seed + 1, 0)
+  claim Tally.add.calls.size == result.total()
+  claim before Tally.add(_, seed, turns, _) {
+    seed == first_seed + Tally.add.calls.size
+      and last sample.record(seed) returned saved
+      and last playback.play(saved) returned played
+      and played == turns
+  }
 
   var tally = Tally {}
   for seed in first_seed..=last_seed {

@@ -122,6 +122,10 @@ fn hunt_samples(options: HuntOptions) -> u8 {
       == if any playback.play(_) returned turns { not compare.always_agree(turns) } { 1 } else { 0 }
   }
 
+  // It searches just the seeds that it's asked for, once.
+  claim before hunt.search(first, last) { first == options.from and last == options.to }
+  claim if succeeds { hunt.search.calls.size == 1 }
+
   tally = hunt.search(options.from, options.to)
   io.write_stdout(tally.text())
   if tally.has_differences() { Exit.differs.code } else { Exit.ok.code }

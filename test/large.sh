@@ -10,10 +10,17 @@ differs() {
 }
 
 # Every verdict turns up, and each difference begins with a known bug of the old core.
-differs "$PROGRAM" hunt --to 400
-cat out
-[ "$(grep -cE '^ *[1-9][0-9,]*  ' out)" = 5 ]
-grep -qE '^ *0  of these differences' out
+# The counts add up to the 600 seeds.
+differs "$PROGRAM" hunt --to 600
+diff - out <<'END'
+matches  verdict                                                       first seeds
+    437  the same                                                      1 2 3 5 6
+     68  the outcome changes: the runners end in another order         18 25 31 34 42
+     13  the outcome changes: a runner finishes in only one version    4 21 30 66 83
+     38  the random draws differ, but the outcome holds                8 10 56 57 65
+     44  a runner differs, but the outcome holds                       46 49 63 111 119
+      0  of these differences aren't from a known bug of the old core
+END
 
 # Six runners on 250 squares, with far more turns than the race can last.
 awk 'BEGIN {
