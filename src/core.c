@@ -63,6 +63,14 @@ static EffectOrNone core_Race_step(Race *self, int64_t lane, Move move, uint16_t
 
 static Progress core_Race_progress(Race *self) { return progress_of(&self->race); }
 
+static int64_t core_Race_turns_run(Race *self, int64_t lane) { return self->race.steps[lane]; }
+
+static void core_Race_set_seed(Race *self, uint32_t seed) { self->race.seed = seed; }
+
+static void core_Race_set_position(Race *self, int64_t lane, int64_t position) {
+  self->race.pos[lane] = position;
+}
+
 static OldGame *core_OldGame_start(Setup setup) {
   OldGame *self = allocate(sizeof *self);
   start_race(&self->game.race, setup);

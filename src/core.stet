@@ -1,6 +1,6 @@
 // The old game core in legacy/. core.c answers the ports.
 
-import ./game { Abilities, Animal, Condition, Draw, Effect, Lane, Move, Setup }
+import ./game { Abilities, Animal, Condition, Draw, Effect, Lane, Move, Position, Setup }
 
 // The part of the core that's kept: the track, movement and random numbers. It knows nothing of how
 // effects work.
@@ -31,6 +31,13 @@ pub port Core {
   Race.step(edit self, lane: Lane, move: Move, speed: u16) -> Effect?
 
   Race.progress(self) readonly -> Progress
+
+  // How many turns the runner has spent on the track, counting the one in which it finished.
+  Race.turns_run(self, lane: Lane) readonly -> Size
+
+  // Fixes use these two. Neither draws a random value, or changes the count of them.
+  Race.set_seed(edit self, seed: u32)
+  Race.set_position(edit self, lane: Lane, position: Position)
 }
 
 pub port OldRules {

@@ -6,7 +6,7 @@
 import ./game { Abilities, Condition, Draw, Effect, Status, Statuses }
 
 // The most stacks that a runner can have.
-table limit(effect: Effect) -> u8 {
+pub table limit(effect: Effect) -> u8 {
   :haste or :mud      => 3
   :fatigue            => 2
   :immunity or :stuck => 1
@@ -18,6 +18,8 @@ table duration(effect: Effect) -> u8 {
   :haste or :immunity => 3
   :fatigue or :stuck  => 2
 }
+
+pub fn longest(effect: Effect) -> u8 { duration(effect) + 1 }
 
 data Modifier { speed: i8 = 0, grip: i8 = 0, aim: i8 = 0 }
 
@@ -64,6 +66,22 @@ fn abilities_under(base: Abilities, statuses: Statuses) -> Abilities {
 
   // It's a rule of the game that no ability falls below zero.
   Abilities { speed: u16(max(speed, 0)), grip: u16(max(grip, 0)), aim: u16(max(aim, 0)) }
+}
+
+// Effects that a runner may have together, each within its limits.
+pub type AllowedStatuses = Statuses where are_allowed(it)
+
+fn are_allowed(statuses: Statuses) -> Bool {
+  Effect.all.all(effect => {
+    status = statuses[Int(effect)]
+    if status.stacks == 0 { return status.turns_left == 0 }
+    is_kept_off = is_warded(effect) and statuses[Int(Effect.immunity)].stacks > 0
+    is_canceled = opposite(effect) is some(other) and statuses[Int(other)].stacks > 0
+    status.stacks <= limit(effect)
+      and 1 <= status.turns_left <= longest(effect)
+      and not is_kept_off
+      and not is_canceled
+  })
 }
 
 pub type Runner { pub readonly base: Abilities, statuses: Statuses }
@@ -152,6 +170,13 @@ pub fn Runner.condition(self) -> Condition {
   claim keeps_the_rules(result, @base)
 
   Condition { abilities: @abilities(), statuses: @statuses }
+}
+
+// Leaves the runner with just these effects. Those that it loses or gains here trigger nothing.
+pub fn Runner.set_statuses(edit self, statuses: AllowedStatuses) {
+  claim @statuses == statuses
+
+  @statuses = statuses
 }
 
 // Gives the runner one stack of an effect, and then whatever that triggers.

@@ -16,6 +16,10 @@ pub type Track = List<Square> where 1 <= it.size <= max_track
 pub type Lineup = List<Animal> where 1 <= it.size <= max_lanes
 pub type Lane = Int where 0 <= it < max_lanes
 
+// A square that a fix can name. A runner has finished if it's at the track's length or past it.
+pub const max_position = 999
+pub type Position = Int where 0 <= it <= max_position
+
 // One random value from the core's generator.
 pub type Draw = Int where 0 <= it <= 32767
 

@@ -2,9 +2,10 @@
 
 import ./core { OldRules, Core, Race, Snapshot }
 import ./effects { Runner, keeps_the_rules }
+import ./fix { Fix }
 import ./game { Abilities, Animal, Move, Setup }
 
-pub type NewGame { race: Race, runners: List<Runner> }
+pub type NewGame { race: Race, runners: List<Runner>, turns_played: Size = 0 }
   claim every method { @bases() == old @bases() }
 
 // Each lane's base values.
@@ -20,6 +21,7 @@ pub spec fn are_bases_of(bases: [Abilities], lineup: [Animal]) -> Bool {
 pub fn NewGame.start(setup: Setup) -> NewGame {
   claim are_bases_of(result.bases(), setup.lineup)
   claim before Race.start(given) { given == setup }
+  claim result.turns_played == 0
 
   runners = setup.lineup.map(animal => Runner(Core.base_abilities(animal)))
   NewGame { race: Race.start(setup), runners }
@@ -41,6 +43,7 @@ spec fn idle_are_unchanged(runners: [Runner], before: [Runner]) -> Bool {
 pub fn NewGame.play(edit self, moves: [Move]) {
   require moves.size == @runners.size
   claim never uses OldRules
+  claim @turns_played == old @turns_played + 1
 
   // The core is given each lane's own move, once to act on and then once to move by.
   claim before Race.act(_, lane, move, _) {
@@ -86,6 +89,55 @@ pub fn NewGame.play(edit self, moves: [Move]) {
   }
 
   for edit runner in @runners { runner.end_turn(() => @race.draw()) }
+  @turns_played += 1
+}
+
+// Applies the fixes of the turn that was just played, in order.
+pub fn NewGame.apply_fixes(edit self, fixes: [Fix]) {
+  claim before NewGame.apply(_, fix) { fixes.get(NewGame.apply.calls.size) == fix }
+  claim NewGame.apply.calls.size == fixes.size
+
+  // No fix draws a random value or picks anything up, and the old version sees none of them.
+  claim Race.draw never called and Race.act never called and Race.step never called
+  claim never uses OldRules
+
+  for fix in fixes { @apply(fix) }
+}
+
+fn NewGame.apply(edit self, fix: Fix) {
+  claim @turns_played == old @turns_played
+
+  // The runner that's named has just the fix's effects, and the others are left alone.
+  claim every lane, runner in @runners {
+    if fix is :runner(named, _, statuses) and named == lane {
+      runner.condition().statuses == statuses
+    } else {
+      runner == (old @runners)[lane]
+    }
+  }
+
+  // The core is told just what the fix says. A runner is moved exactly when it ran in this turn.
+  claim before Race.set_seed(_, seed) { fix == :seed(seed) }
+  claim if fix is :seed(_) { Race.set_seed called }
+  claim before Race.set_position(_, lane, position) {
+    fix is :runner(named, given, _) and named == lane and given == position
+  }
+
+  claim if fix is :runner(named, _, _) {
+    any Race.turns_run(_, lane) returned turns {
+      lane == named and (Race.set_position called) == (turns == @turns_played)
+    }
+  }
+
+  match fix {
+    :seed(seed) => @race.set_seed(seed)
+    :runner(lane, position, statuses) => {
+      @runners[lane].set_statuses(statuses)
+
+      // A finish in this turn can still be undone, so it isn't enough to ask who has finished.
+      if @race.turns_run(lane) == @turns_played { @race.set_position(lane, position) }
+    }
+  }
 }
 
 pub fn NewGame.snapshot(self) -> Snapshot {
