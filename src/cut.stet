@@ -17,7 +17,7 @@ type Cut =
 
 // `smaller` is `whole` with just what the cut names taken out of it.
 spec fn is_after_cut(smaller: Replay, whole: Replay, cut: Cut) -> Bool {
-  match cut {
+  smaller.fixes.is_empty() and match cut {
     :drop_turns(from, to) => from <= to <= whole.turns.size
       and smaller.setup == whole.setup
       and smaller.turns == whole.turns[..from] + whole.turns[to..]
@@ -263,6 +263,7 @@ fn is_faithful(part: Trial, whole: Trial, symptom: Symptom) -> Bool {
 
 // Returns none if the replay doesn't have the symptom.
 pub fn keeping(replay: Replay, symptom: Symptom) -> Replay? {
+  require not replay.has_fixes()
   claim any try_out(original) returned whole {
     original == replay and (result is not none) == has_symptom(whole.turns, symptom)
   }

@@ -96,7 +96,15 @@ fn check_files(files: Files) -> u8 {
 }
 
 fn cut_file(file: cli.FileOrDash, keep: Symptom?) -> u8 {
+  claim if any load(_) returned saved { saved.has_fixes() } {
+    succeeds and result == 2 and io.write_stdout never called
+  }
+
   saved = load(file) catch e { return complain(e.message) }
+  if saved.has_fixes() {
+    return complain("{file.text()}: can't cut a replay that has a fix")
+  }
+
   turns = playback.play(saved)
   symptom = keep else compare.gravest_symptom(turns) else :state
 

@@ -414,3 +414,23 @@ test "hunt gives a seed the verdict that check gives its sample" with scenarios 
     expect run_command("hunt --from 2 --to 1").exit_code == 2
   })
 }
+
+const short_race = "seed 7\ntrack ......~.....\nrunners fox goat\n"
+
+test "a bad fix is an error, with its line number" with scenarios {
+  with_tool(() => {
+    write_file("bad", short_race + ". .\nfix fox 4 haste 4 2\n")
+    expect run_command("check bad") == CommandResult {
+      exit_code: 2,
+      stderr: "linger: bad:5: an effect's stacks are from 1 to its limit\n",
+    }
+  })
+}
+
+test "cut refuses a replay that has a fix, even after a turn that isn't played" with scenarios {
+  saved = each(matches.patched_final, "{matches.fourth_haste}{".\n".repeat(30)}fix seed 1\n")
+  with_tool(() => {
+    expect run_command("cut -", input: saved)
+      == CommandResult { exit_code: 2, stderr: "linger: -: can't cut a replay that has a fix\n" }
+  })
+}

@@ -13,6 +13,38 @@ pub const fourth_haste = """
 
   """
 
+// Sample 25, with the fixes that it needs.
+pub const patched_final = """
+  # The spring final
+  seed 25
+  track ~.>..*.>.>>........>....>...~..>.....>~.*..>..*...........>
+  runners  goat    stoat   hare    badger
+           drink   .       .       drink
+           drink   .       .       throw
+           throw   .       throw   sprint
+           .       drink   throw   sprint  # the goat hits the pad
+  fix goat 19 haste 3 2
+  fix stoat 15 haste 2 2
+  fix badger 15 fatigue 1 1
+
+           .       .       throw   .
+  fix goat 26 haste 3 1
+           .       throw   .       drink
+  fix goat 33 fatigue 1 3
+           throw   guard   .       .
+           .       throw   guard   drink
+           sprint  sprint  sprint  .
+           throw   sprint  throw   drink
+           drink   drink   .       .
+           .       throw   throw   .
+           drink   .       .       drink
+           .       .       .       drink
+           .       throw   .       guard
+           drink   guard   throw   drink
+           drink   throw   sprint  sprint
+
+  """
+
 // Generated lists are mostly short, so this repeats them to fill a whole race.
 pub data Pattern { seed: u32, squares: List<Square>, animals: Set<Animal>, moves: List<Move> }
   where squares.size > 0 and animals.size > 0 and moves.size > 0

@@ -71,6 +71,14 @@ pub fn play(replay: Replay) -> List<Turn> {
   claim before OldGame.play(_, moves) { replay.turns.get(OldGame.play.calls.size) == moves }
   claim before NewGame.play(_, moves) { replay.turns.get(NewGame.play.calls.size) == moves }
 
+  // The new version gets each played turn's fixes once, after that turn and before its snapshot.
+  claim before NewGame.apply_fixes(_, fixes) {
+    at = NewGame.apply_fixes.calls.size
+    fixes == replay.fixes_after(at) and NewGame.play.calls.size == at + 1
+  }
+
+  claim before NewGame.snapshot(_) { NewGame.apply_fixes.calls.size == NewGame.play.calls.size }
+
   // A version's first snapshot is taken after one turn, its second after two, and so on.
   claim before OldGame.snapshot(_) { OldGame.play.calls.size == old_snapshots().size + 1 }
   claim before NewGame.snapshot(_) { NewGame.play.calls.size == new_snapshots().size + 1 }
@@ -85,13 +93,14 @@ pub fn play(replay: Replay) -> List<Turn> {
 
   var old_game = OldGame.start(replay.setup), new_game = NewGame.start(replay.setup)
   var turns = List<Turn>(), old_draws = 0, new_draws = 0
-  for moves in replay.turns {
+  for at, moves in replay.turns {
     invariant is_record_of_snapshots(turns)
     invariant old_draws == draws_after(old_snapshots(), turns.size)
     invariant new_draws == draws_after(new_snapshots(), turns.size)
 
     old_game.play(moves)
     new_game.play(moves)
+    new_game.apply_fixes(replay.fixes_after(at))
     older = frame_after(old_game.snapshot(), old_draws)
     newer = frame_after(new_game.snapshot(), new_draws)
     old_draws += older.draws

@@ -36,3 +36,20 @@ test "the start of a match plays the same, whatever was played before it" (
   half = turns.size.ceil_div(2)
   expect play(Replay { ..whole, turns: copy whole.turns[..half] }) == turns[..half]
 }
+
+test "a turn's fixes are applied before it's recorded, and only to the new version" {
+  start = "seed 7\ntrack {".".repeat(30)}\nrunners fox\n.\n.\n"
+  plain = play(replay.parse(start + "."))
+  fixed = play(replay.parse(start + "fix fox 20 haste 1 1\nfix seed 1\n."))
+  expect fixed.map(turn => turn.older) == plain.map(turn => turn.older)
+  expect fixed[0] == plain[0] and fixed[1].newer.draws == plain[1].newer.draws
+
+  // The fox then runs at a speed of 18, and the die shows 3.
+  expect fixed.map(turn => turn.newer.standings[0].position) == [4, 20, 25]
+}
+
+test "the race is judged over after the fixes" {
+  start = "seed 1\ntrack ......\nrunners hare\n.\n.\n"
+  expect play(replay.parse(start + "fix hare 5\n.\n.")).size == 3
+  expect play(replay.parse(start + ".\nfix hare 5\n.")).size == 2
+}

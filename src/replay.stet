@@ -1,11 +1,25 @@
 // A saved match, and its text.
 
 import unicode
-import ./game { Animal, Lineup, Move, Setup, Square, Track, max_track }
+import ./effects { AllowedStatuses }
+import ./fix { Fix }
+import ./game {
+  Animal, Effect, Lineup, Move, Setup, Square, Status, Track, max_position, max_track,
+}
 
-// Each turn has a move for each lane.
-pub data Replay { setup: Setup, turns: List<List<Move>> }
+// Each turn has a move for each lane. `fixes[at]` follow `turns[at]`, and that list can stop early,
+// since most replays have no fixes.
+pub data Replay { setup: Setup, turns: List<List<Move>>, fixes: List<List<Fix>> = [] }
   where turns.all(moves => moves.size == setup.lineup.size)
+
+pub fn Replay.fixes_after(self, at: Size) -> [Fix] {
+  if at < @fixes.size { @fixes[at] } else { [] }
+}
+
+// The position in `turns` of the first that has a fix, whether or not it's played.
+pub fn Replay.first_fixed_turn(self) -> Size? { @fixes.find_where(fixes => not fixes.is_empty()) }
+
+pub fn Replay.has_fixes(self) -> Bool { @first_fixed_turn() is not none }
 
 pub table Problem | message: Str {
   no_seed         | "expected `seed` and a number from 0 to 4294967295"
@@ -17,6 +31,16 @@ pub table Problem | message: Str {
   same_animal     | "an animal can only run in one lane"
   bad_move        | "a move is one of . sprint drink throw guard"
   move_count      | "a turn needs exactly one move for each runner"
+  early_fix       | "a fix has to come after a turn"
+  bad_fix         | "expected `fix seed` and a number, or `fix`, a runner and a square"
+  bad_fix_seed    | "a fix's seed is one number from 0 to 4294967295"
+  not_racing      | "a fix can only name a runner who is in this race"
+  bad_position    | "a fix's square is a number from 0 to {max_position}"
+  bad_effect      | "an effect is haste, mud, immunity, fatigue or stuck, with its stacks and turns"
+  same_effect     | "a fix can only list an effect once"
+  bad_stacks      | "an effect's stacks are from 1 to its limit"
+  bad_turns       | "an effect's turns are from 1 to the longest that it lasts"
+  clash           | "haste can't go with mud, nor immunity with mud or stuck"
 }
 
 pub data Invalid { line_number: Int, problem: Problem }
@@ -67,6 +91,37 @@ fn parse_turn(words: [Str], lanes: Size) -> List<Move> {
   )
 }
 
+fn number_within(digits: Str, low: Int, high: Int) -> Int? {
+  number = try digits.bytes.parse_digits(10)
+  if low <= number <= high { number } else { none }
+}
+
+fn parse_statuses(words: [Str]) -> AllowedStatuses {
+  var statuses = [Status {}; 5]
+  for group in words.chunks(3) {
+    [name, stacks_word, turns_word] = group else fail Problem.bad_effect
+    effect = Effect.from_name(name) else fail Problem.bad_effect
+    if statuses[Int(effect)].stacks > 0 { fail Problem.same_effect }
+    stacks = number_within(stacks_word, 1, effects.limit(effect)) else fail Problem.bad_stacks
+    turns = number_within(turns_word, 1, effects.longest(effect)) else fail Problem.bad_turns
+    statuses[Int(effect)] = Status { stacks: u8(stacks), turns_left: u8(turns) }
+  }
+
+  AllowedStatuses.of(statuses) else fail Problem.clash
+}
+
+// Reads the words after `fix`.
+fn parse_fix(words: [Str], lineup: Lineup) -> Fix {
+  [name, digits, ..] = words else fail Problem.bad_fix
+  if name == "seed" {
+    return :seed(parse_seed(words) catch _ { fail Problem.bad_fix_seed })
+  }
+
+  lane = lineup.find_where(animal => animal.name == name) else fail Problem.not_racing
+  position = number_within(digits, 0, max_position) else fail Problem.bad_position
+  :runner(lane, position, parse_statuses(words[2..]))
+}
+
 // Reads the lines that have words on them, and keeps count of all lines.
 type Reader { lines: List<Str>, line_number: Size = 0 }
 
@@ -84,14 +139,18 @@ fn Reader.read_replay(edit self) -> Replay {
   seed = parse_seed(@next_words())
   track = parse_track(@next_words())
   lineup = parse_lineup(@next_words())
-  var turns = List<List<Move>>()
+  var turns = List<List<Move>>(), fixes = List<List<Fix>>()
   loop {
     words = @next_words()
-    if words.is_empty() {
-      return Replay { setup: Setup { seed, track, lineup }, turns }
+    match words {
+      [] => return Replay { setup: Setup { seed, track, lineup }, turns, fixes }
+      ["fix", ..] => {
+        if turns.is_empty() { fail Problem.early_fix }
+        fixes.grow_to(turns.size, [])
+        fixes[turns.size - 1].push(parse_fix(words[1..], lineup))
+      }
+      else => turns.push(parse_turn(words, lineup.size))
     }
-
-    turns.push(parse_turn(words, lineup.size))
   }
 }
 
@@ -103,6 +162,8 @@ pub fn parse(text: Str) -> Replay {
 }
 
 pub fn Replay.text(self) -> Text {
+  require not @has_fixes()
+
   var text = "seed {@setup.seed}\ntrack "
   for square in @setup.track { text.push(square_symbol(square)) }
 
