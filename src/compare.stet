@@ -27,6 +27,13 @@ pub spec fn draw_alike(turns: [Turn]) -> Bool {
   every turn in turns { turn.older.draws == turn.newer.draws }
 }
 
+pub spec fn have_same_squares(turn: Turn) -> Bool {
+  older = turn.older.standings
+  newer = turn.newer.standings
+  older.size == newer.size
+    and every lane in 0..older.size { older[lane].position == newer[lane].position }
+}
+
 pub spec fn end_in_same_order(turns: [Turn]) -> Bool {
   if turns.size == 0 { return true }
   older = turns[turns.size - 1].older.standings
@@ -109,6 +116,19 @@ pub fn unequal_draws(turns: [Turn]) -> List<Size> {
   }
 
   found
+}
+
+fn squares(frame: Frame) -> List<Size> { frame.standings.map(standing => standing.position) }
+
+pub fn first_unequal_squares(turns: [Turn]) -> Size? {
+  claim (result is none) == every turn in turns { have_same_squares(turn) }
+  claim if result is some(at) {
+    at < turns.size
+      and not have_same_squares(turns[at])
+      and every turn in turns[..at] { have_same_squares(turn) }
+  }
+
+  turns.find_where(turn => squares(turn.older) != squares(turn.newer))
 }
 
 fn places(frame: Frame) -> List<Size> { frame.standings.map(standing => standing.place) }

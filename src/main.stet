@@ -64,9 +64,10 @@ fn check_file(file: cli.FileOrDash) -> u8 {
   claim if succeeds and load never failed {
     any playback.play(played) returned turns {
       result == (if compare.always_agree(turns) { 0 } else { 1 })
-        and any report.comparison(compared, lineup) returned text {
+        and any report.comparison(compared, lineup, first_fixed_turn) returned text {
           compared == turns
             and lineup == played.setup.lineup
+            and first_fixed_turn == played.first_fixed_turn()
             and io.printed() is some(out)
             and out.ends_with(text)
         }
@@ -76,7 +77,8 @@ fn check_file(file: cli.FileOrDash) -> u8 {
   saved = load(file) catch e { return complain(e.message) }
   turns = playback.play(saved)
   name = printf.replace_control_chars(file.text())
-  io.write_stdout("{name}: {report.comparison(turns, saved.setup.lineup)}")
+  remarks = report.comparison(turns, saved.setup.lineup, saved.first_fixed_turn())
+  io.write_stdout("{name}: {remarks}")
   if compare.gravest_symptom(turns) is none { Exit.ok.code } else { Exit.differs.code }
 }
 

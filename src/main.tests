@@ -434,3 +434,103 @@ test "cut refuses a replay that has a fix, even after a turn that isn't played" 
       == CommandResult { exit_code: 2, stderr: "linger: -: can't cut a replay that has a fix\n" }
   })
 }
+
+test "a patched replay still shows the old core's bugs and unequal draws" with scenarios {
+  with_tool(() => {
+    write_file("final", matches.patched_final)
+    write_file("grip", matches.patched_grip)
+    expect run_command("check final grip") == CommandResult {
+      exit_code: 1,
+      stdout: """
+        final: a runner differs, but the outcome holds
+          The first difference is in turn 4:
+                        old             new
+            goat speed  29              25
+            goat haste  x4 for 2 turns  x3 for 2 turns
+          The old core gave the goat a fourth stack of haste from a pad, though the limit is three.
+          The order after turn 17:
+            old  badger, hare, goat, stoat
+            new  badger, hare, goat, stoat
+          Patched, and the squares agree after every turn.
+        grip: the random draws differ, but the outcome holds
+          The first difference is in turn 5:
+                       old  new
+            hare grip  30   25
+          The old core gave the hare back more grip than fatigue took from it.
+          The number of random draws differs in:
+                     old  new
+            turn 6   6    7
+            turn 10  6    8
+          The order after turn 12:
+            old  hare, toad
+            new  hare, toad
+          Patched, and the squares agree after every turn.
+
+        """,
+    }
+  })
+}
+
+test "check says where a patched replay's squares differ, and suspects its fixes" with scenarios {
+  with_tool(() => {
+    write_file("muddy", short_race + ". .\nfix fox 6 fatigue 1 2 mud 3 4\n. .\n")
+    write_file("early", short_race + ". .\nfix goat 12\n. .\nfix goat 0 haste 1 1\n. .\n. .\n")
+    write_file("undone", short_race + ". .\n. .\n. .\nfix fox 0\nfix fox 11\n")
+    write_file("idle", short_race + ". .\nfix fox 4\n. .\n. .\n. .\n. .\nfix fox 0 stuck 1 3\n")
+    expect run_command("check muddy early undone idle") == CommandResult {
+      exit_code: 1,
+      stdout: """
+        muddy: a runner differs, but the outcome holds
+          The first difference is in turn 1:
+                         old   new
+            fox square   4     6
+            fox speed    14    7
+            fox grip     35    20
+            fox aim      70    40
+            fox mud      none  x3 for 4 turns
+            fox fatigue  none  x1 for 2 turns
+          No known bug of the old core shows, so suspect the fixes.
+          The order after turn 2:
+            old  fox (still running), goat (still running)
+            new  fox (still running), goat (still running)
+          Patched, but the squares first differ in turn 1.
+        early: the outcome changes: the runners end in another order
+          The first difference is in turn 1:
+                         old  new
+            fox place    1    2
+            goat square  4    12
+            goat place   2    1
+          No known bug of the old core shows, so suspect the fixes.
+          The number of random draws differs in:
+                    old  new
+            turn 2  2    1
+          The order after turn 4:
+            old  fox, goat
+            new  goat, fox
+          Patched, but the squares first differ in turn 1.
+        undone: the outcome changes: a runner finishes in only one version
+          The first difference is in turn 3:
+                        old  new
+            fox square  13   11
+          No known bug of the old core shows, so suspect the fixes.
+          The order after turn 3:
+            old  fox, goat (still running)
+            new  fox (still running), goat (still running)
+          Patched, but the squares first differ in turn 3.
+        idle: the same after 4 turns
+          Patched, and the squares agree after every turn.
+
+        """,
+    }
+  })
+}
+
+test "a fix that's never applied, or only changes the seed, leaves a match the same"
+    with scenarios {
+  fixes = each(". .\nfix fox 0\n", "fix seed 1\n")
+  with_tool(() => {
+    expect run_command("check -", input: short_race + ". .\n".repeat(4) + fixes) == CommandResult {
+      stdout: "-: the same after 4 turns\n  Patched, and the squares agree after every turn.\n",
+    }
+  })
+}

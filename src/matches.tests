@@ -45,6 +45,31 @@ pub const patched_final = """
 
   """
 
+// The hare's grip drifts in turn 5, and the draws then differ.
+pub const patched_grip = """
+  seed 828
+  track >*~.~>.>.~~~~>..>~.~..~~~~.~.~.~.~>~~..~~~~~~
+  runners hare toad
+  sprint sprint
+  throw throw
+  sprint sprint
+  sprint sprint
+  sprint sprint
+  sprint sprint
+  fix seed 3466480008
+  fix hare 27 mud 1 3 fatigue 1 2
+  sprint sprint
+  drink guard
+  sprint sprint
+  sprint throw
+  fix seed 2593247952
+  fix hare 45 mud 1 3
+  sprint throw
+  throw sprint
+  sprint sprint
+
+  """
+
 // Generated lists are mostly short, so this repeats them to fill a whole race.
 pub data Pattern { seed: u32, squares: List<Square>, animals: Set<Animal>, moves: List<Move> }
   where squares.size > 0 and animals.size > 0 and moves.size > 0

@@ -64,7 +64,7 @@ table bug_text(bug: Bug) -> Str {
   :extra_grip   => "back more grip than fatigue took from it"
 }
 
-fn first_difference_text(turn: Turn, number: Int, lineup: Lineup) -> Text {
+fn first_difference_text(turn: Turn, number: Int, lineup: Lineup, suspect: Str) -> Text {
   var rows: List<List<Text>> = [["", "old", "new"]]
   new_facts = facts(turn.newer, lineup)
   for at, (name, old_value) in facts(turn.older, lineup) {
@@ -79,7 +79,7 @@ fn first_difference_text(turn: Turn, number: Int, lineup: Lineup) -> Text {
   }
 
   if bugs.is_empty() {
-    text += "  No known bug of the old core shows, so suspect the new rules.\n"
+    text += "  No known bug of the old core shows, so suspect {suspect}.\n"
   }
 
   text
@@ -123,18 +123,36 @@ fn outcome_text(last: Turn, number: Int, lineup: Lineup) -> Text {
     + indented([["old", order_text(last.older, lineup)], ["new", order_text(last.newer, lineup)]])
 }
 
-// The first line is the verdict, and the others are indented below it.
-pub fn comparison(turns: [Turn], lineup: Lineup) -> Text {
+fn patched_text(turns: [Turn]) -> Text {
+  claim (result == "  Patched, and the squares agree after every turn.\n")
+    == every turn in turns { compare.have_same_squares(turn) }
+
+  match compare.first_unequal_squares(turns) {
+    none => "  Patched, and the squares agree after every turn.\n"
+    some(at) => "  Patched, but the squares first differ in turn {at + 1}.\n"
+  }
+}
+
+// The first line is the verdict, and the others are indented below it. `first_fixed_turn` is none
+// if the replay has no fixes.
+pub fn comparison(turns: [Turn], lineup: Lineup, first_fixed_turn: Size? = none) -> Text {
   claim result.starts_with(verdict(turns))
 
   // Whatever the verdict, the turns whose draws differ are reported.
   claim compare.draw_alike(turns) or result.contains(draws_table(draws_rows(turns)))
 
-  at = compare.first_difference(turns)
-    else return "{verdict(turns)} after {turns.size.with_noun("turn", "turns")}\n"
+  // So is whether a patched replay's squares agree.
+  claim first_fixed_turn is none or result.ends_with(patched_text(turns))
 
+  last_line = if first_fixed_turn is none { "" } else { patched_text(turns) }
+  at = compare.first_difference(turns)
+    else return "{verdict(turns)} after {turns.size.with_noun("turn", "turns")}\n" + last_line
+
+  is_after_fix = first_fixed_turn is some(fixed) and fixed <= at
+  suspect = if is_after_fix { "the fixes" } else { "the new rules" }
   "{verdict(turns)}\n"
-    + first_difference_text(turns[at], at + 1, lineup)
+    + first_difference_text(turns[at], at + 1, lineup, suspect)
     + draws_text(turns)
     + outcome_text(turns[turns.size - 1], turns.size, lineup)
+    + last_line
 }

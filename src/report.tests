@@ -92,3 +92,13 @@ test "the report ends with the last turn's order, and says who hasn't finished" 
 
     """)
 }
+
+test "the fixes are only suspected if one came by the turn of the first difference" {
+  (fixed, suspect) = each((0, "the fixes"), (1, "the fixes"), (2, "the new rules"))
+  var turns = playback.play(replay.parse("seed 1\ntrack {".".repeat(20)}\nrunners toad\n.\n.\n."))
+  turns[1].newer.conditions[0].abilities.aim += 1
+  turns[2].newer.standings[0].position += 1
+  text = comparison(turns, [:toad], fixed)
+  expect text.contains("\n  No known bug of the old core shows, so suspect {suspect}.\n")
+  expect text.ends_with("\n  Patched, but the squares first differ in turn 3.\n")
+}
