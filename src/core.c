@@ -26,7 +26,7 @@ static void start_race(struct race *race, Setup setup) {
 }
 
 static Progress progress_of(const struct race *race) {
-  Progress progress = {.draws = race->draws};
+  Progress progress = {.seed = race->seed, .draws = race->draws};
   for (int lane = 0; lane < race->lanes; lane++) {
     stet_push(&progress.standings, (Standing){
       .position = race->pos[lane],

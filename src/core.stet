@@ -12,8 +12,9 @@ pub foreign type OldGame
 pub data Pickup { lane: Lane, effect: Effect }
 pub data Standing { position: Size, place: Size, has_finished: Bool }
 
-// `draws` counts the random values since the race began, and `standings` is in the order of lanes.
-pub data Progress { draws: Size, standings: List<Standing> }
+// `seed` is the generator's state, and `draws` counts the random values since the race began.
+// `standings` is in the order of lanes.
+pub data Progress { seed: u32, draws: Size, standings: List<Standing> }
 
 // One version of the game between two turns. `conditions` is in the order of lanes.
 pub data Snapshot { progress: Progress, conditions: List<Condition> }

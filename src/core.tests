@@ -53,6 +53,7 @@ test "an earlier finish beats a longer one, and a runner who has finished draws 
   }
 
   expect race.progress() == Progress {
+    seed: 662_824_084,
     draws: 3,
     standings: [
       Standing { position: 12, place: 2, has_finished: true },

@@ -1,0 +1,58 @@
+// Works out the fixes with which the new rules show the race that the old core played.
+
+import ./core { OldGame, Snapshot }
+import ./effects { AllowedStatuses }
+import ./fix { Fix }
+import ./game { Effect, Statuses }
+import ./new_game { NewGame }
+import ./replay { Replay }
+
+// The new rules can't hold the old core's fourth stack of haste, so it counts as three.
+fn without_fourth_haste(statuses: Statuses) -> Statuses {
+  var allowed = statuses
+  edit haste = allowed[Int(Effect.haste)]
+  if haste.stacks == 4 { haste.stacks = 3 }
+  allowed
+}
+
+// Abilities aren't compared. They follow from the effects, but for the old core's bugs.
+fn runner_fix(older: Snapshot, newer: Snapshot, lane: Size) -> Fix? {
+  position = older.progress.standings[lane].position
+  statuses = without_fourth_haste(older.conditions[lane].statuses)
+  is_in_step = position == newer.progress.standings[lane].position
+    and statuses == newer.conditions[lane].statuses
+  if is_in_step { return none }
+
+  allowed = AllowedStatuses.of(statuses) else panic("the old core has no other bug in its effects")
+  :runner(lane, position, allowed)
+}
+
+// The fixes that bring the new version into step with the old one.
+fn fixes_between(older: Snapshot, newer: Snapshot) -> List<Fix> {
+  var fixes = List<Fix>()
+  if older.progress.seed != newer.progress.seed { fixes.push(:seed(older.progress.seed)) }
+  for lane in 0..older.conditions.size {
+    if runner_fix(older, newer, lane) is some(fix) { fixes.push(fix) }
+  }
+
+  fixes
+}
+
+// Returns the fixes for each played turn. Any that the replay has are ignored.
+fn needed_fixes(saved: Replay) -> List<List<Fix>> {
+  var old_game = OldGame.start(saved.setup), new_game = NewGame.start(saved.setup)
+  var needed = List<List<Fix>>()
+  for moves in saved.turns {
+    old_game.play(moves)
+    new_game.play(moves)
+    older = old_game.snapshot()
+    fixes = fixes_between(older, new_game.snapshot())
+    new_game.apply_fixes(fixes)
+    needed.push(fixes)
+
+    // The fixes have put each runner on its old square, so both races end in the same turn.
+    if older.progress.standings.all(standing => standing.has_finished) { break }
+  }
+
+  needed
+}
