@@ -45,7 +45,7 @@ type Unreadable { message: Text }
 
 fn load(file: cli.FileOrDash) -> Replay {
   bytes = io.reader_or_stdin(file.path()).read_all() catch e { fail Unreadable { message: "{e}" } }
-  replay.parse(bytes.utf8_lossy()) catch e {
+  replay.parse(bytes) catch e {
     fail Unreadable { message: "{file.text()}:{e.line_number}: {e.problem.message}" }
   }
 }

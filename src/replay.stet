@@ -154,10 +154,12 @@ fn Reader.read_replay(edit self) -> Replay {
   }
 }
 
-pub fn parse(text: Str) -> Replay {
-  // `lines` doesn't know the lone CR. CR LF is replaced first, so that it only ends one line.
-  with_line_feeds = text.replace("\r\n", "\n").replace("\r", "\n")
-  var reader = Reader { lines: with_line_feeds.lines() }
+// `lines` doesn't know the lone CR. CR LF is replaced first, so that it only ends one line.
+fn with_line_feeds(source: [u8]) -> List<u8> { source.replace("\r\n", "\n").replace("\r", "\n") }
+
+pub fn parse(source: [u8]) -> Replay {
+  text = with_line_feeds(source).utf8_lossy()
+  var reader = Reader { lines: text.lines() }
   reader.read_replay() catch problem { fail Invalid { line_number: reader.line_number, problem } }
 }
 
@@ -171,4 +173,49 @@ pub fn Replay.text(self) -> Text {
   var rows: List<List<Text>> = [["runners"] + @setup.lineup.map(animal => Text(animal.name))]
   for moves in @turns { rows.push([""] + moves.map(move => Text(move_word(move)))) }
   "{text}\n{unicode.format_table(rows, [])}"
+}
+
+// The words after `fix`.
+fn fix_text(fix: Fix, lineup: Lineup) -> Text {
+  match fix {
+    :seed(seed) => "seed {seed}"
+    :runner(lane, position, statuses) => {
+      var text = "{lineup[lane].name} {position}"
+      for effect in Effect.all {
+        status = statuses[Int(effect)]
+        if status.stacks > 0 { text += " {effect.name} {status.stacks} {status.turns_left}" }
+      }
+
+      text
+    }
+  }
+}
+
+fn fix_line(fix: Fix, lineup: Lineup) -> List<u8> { concat(["fix ", fix_text(fix, lineup)]) }
+
+// In a replay that can be read, this is enough to tell what kind of line it is.
+fn has_first_word(line: [u8], word: Str) -> Bool { line.cut('#').0.words().first() == word.bytes }
+
+fn is_fix_line(line: [u8]) -> Bool { has_first_word(line, "fix") }
+
+fn is_turn_line(line: [u8]) -> Bool { Move.all.any(move => has_first_word(line, move_word(move))) }
+
+fn replace_fix_lines(lines: [[u8]], lineup: Lineup, fixes: [List<Fix>]) -> List<List<u8>> {
+  var written = List<List<u8>>(), turns = 0
+  for line in lines {
+    if is_fix_line(line) { continue }
+    written.push(line)
+    if turns < fixes.size and is_turn_line(line) {
+      for fix in fixes[turns] { written.push(fix_line(fix, lineup)) }
+      turns += 1
+    }
+  }
+
+  written
+}
+
+// Gives a replay that can be read these fixes, turn by turn, in place of its own. It works on
+// bytes, so that a comment in another encoding is kept as it was.
+pub fn replace_fixes(source: [u8], lineup: Lineup, fixes: [List<Fix>]) -> List<u8> {
+  replace_fix_lines(with_line_feeds(source).lines(), lineup, fixes).flat_map(line => line + ['\n'])
 }
