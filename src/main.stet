@@ -7,6 +7,7 @@ import system
 import ./compare { Symptom }
 import ./cut
 import ./hunt
+import ./patch
 import ./playback
 import ./replay { Replay }
 import ./report
@@ -16,6 +17,7 @@ import ./sample
 type Command =
   | check(replays: Files)  // compare the two versions of each replay, turn by turn
   | cut(replay: cli.FileOrDash, CutOptions)  // print a replay cut down to the moves that matter
+  | patch(replay: cli.FileOrDash)  // print a replay with the fixes that the new rules need
   | sample(seed: u32)  // print a made-up replay
   | hunt(HuntOptions)  // compare many made-up replays, and count the verdicts
 
@@ -43,11 +45,17 @@ table Exit | code: u8 {
 
 type Unreadable { message: Text }
 
+fn read_source(file: cli.FileOrDash) -> List<u8> {
+  io.reader_or_stdin(file.path()).read_all() catch e { fail Unreadable { message: "{e}" } }
+}
+
+fn problem_text(file: cli.FileOrDash, invalid: replay.Invalid) -> Text {
+  "{file.text()}:{invalid.line_number}: {invalid.problem.message}"
+}
+
 fn load(file: cli.FileOrDash) -> Replay {
-  bytes = io.reader_or_stdin(file.path()).read_all() catch e { fail Unreadable { message: "{e}" } }
-  replay.parse(bytes) catch e {
-    fail Unreadable { message: "{file.text()}:{e.line_number}: {e.problem.message}" }
-  }
+  source = read_source(file)
+  replay.parse(source) catch e { fail Unreadable { message: problem_text(file, e) } }
 }
 
 fn complain(message: Str) -> u8 {
@@ -121,6 +129,13 @@ fn cut_file(file: cli.FileOrDash, keep: Symptom?) -> u8 {
   Exit.ok.code
 }
 
+fn patch_file(file: cli.FileOrDash) -> u8 {
+  source = read_source(file) catch e { return complain(e.message) }
+  patched = patch.with_needed_fixes(source) catch e { return complain(problem_text(file, e)) }
+  io.write_stdout(patched)
+  Exit.ok.code
+}
+
 fn print_sample(seed: u32) -> u8 {
   io.write_stdout(sample.record(seed).text())
   Exit.ok.code
@@ -145,6 +160,7 @@ fn run(command: Command) -> u8 {
   match command {
     :check(files) => check_files(files)
     :cut(file, options) => cut_file(file, options.keep)
+    :patch(file) => patch_file(file)
     :sample(seed) => print_sample(seed)
     :hunt(options) => hunt_samples(options)
   }

@@ -534,3 +534,46 @@ test "a fix that's never applied, or only changes the seed, leaves a match the s
     }
   })
 }
+
+fn without_fixes(saved: Str) -> Text {
+  saved.lines().filter(line => not line.starts_with("fix ")).join("\n") + "\n"
+}
+
+test "patch adds the fixes that a replay needs, and keeps its other lines" with scenarios {
+  with_tool(() => {
+    write_file("final", without_fixes(matches.patched_final))
+    expect run_command("patch final") == CommandResult { stdout: matches.patched_final }
+  })
+}
+
+test "patch drops stale fixes, keeps unplayed moves and prints line feeds" with scenarios {
+  stale = without_fixes(matches.patched_grip)
+    .replace("throw throw\n", "throw throw\nfix toad 40 haste 2 2  # stale\n  fix seed 1\n")
+    .trim_end()
+    .replace("\n", "\r\n")
+  with_tool(() => {
+    expect run_command("patch -", input: stale) == CommandResult { stdout: matches.patched_grip }
+  })
+}
+
+test "patch writes no fix for the hare's extra grip alone" with scenarios {
+  drift = matches.patched_grip.lines()[..8].join("\n") + "\n"
+  with_tool(() => {
+    write_file("drift", drift)
+    expect run_command("check drift").stdout.contains("the hare back more grip")
+    expect run_command("patch drift") == CommandResult { stdout: drift }
+  })
+}
+
+test "patch prints nothing if it can't read the replay, or one of its fixes" with scenarios {
+  with_tool(() => {
+    write_file("bad", short_race + ". .\n. .\nfix goat 7 stuck 1 1 immunity 1 2\n")
+    expect run_command("patch bad") == CommandResult {
+      exit_code: 2,
+      stderr: "linger: bad:6: haste can't go with mud, nor immunity with mud or stuck\n",
+    }
+
+    expect run_command("patch missing")
+      == CommandResult { exit_code: 2, stderr: "linger: \"missing\": no such file or folder\n" }
+  })
+}

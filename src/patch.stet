@@ -56,3 +56,9 @@ fn needed_fixes(saved: Replay) -> List<List<Fix>> {
 
   needed
 }
+
+// Fails if the source isn't a replay, even if only its fixes are at fault.
+pub fn with_needed_fixes(source: [u8]) -> List<u8> {
+  saved = replay.parse(source)
+  replay.replace_fixes(source, saved.setup.lineup, needed_fixes(saved))
+}

@@ -31,3 +31,27 @@ test "a replay needs no fix before the versions first differ" (pattern: Pattern)
   agreed = turns.find_where(turn => turn.older != turn.newer) else turns.size
   expect needed_fixes(saved)[..agreed].all(fixes => fixes.is_empty())
 }
+
+test "patching changes only fix lines and line endings, and patching again changes nothing" (
+  pattern: Pattern,
+  styles: [u8; 7],
+) {
+  endings = ["\n", "\r\n", "\r"]
+  var source = "", kept = List<Text>()
+  for at, words in pattern.replay(45).text().lines() {
+    style = Int(styles[at % styles.size])
+    ending = endings[style % 3]
+    line = if style % 2 == 0 { Text(words) } else { "{words}# fix " }
+    kept.push(line)
+    source += line + ending
+    if at >= 3 and style % 5 == 0 { source += " fix seed {at} # stale{ending}" }
+  }
+
+  patched = with_needed_fixes(source).into_text() else panic("the source is UTF-8")
+  expect patched.lines().filter(line => not line.starts_with("fix ")).join("\n") == kept.join("\n")
+  expect patched.ends_with("\n") and not patched.has('\r')
+  expect with_needed_fixes(patched) == patched.bytes
+  for turn in playback.play(replay.parse(patched)) {
+    expect turn.newer.standings == turn.older.standings
+  }
+}

@@ -47,3 +47,11 @@ cat least
 differs "$PROGRAM" check least
 grep -q 'the runners end in another order' out
 "$PROGRAM" cut least | diff least -
+
+# Patched, it runs the player's race, and keeps all of its lines.
+"$PROGRAM" patch largest > patched
+differs "$PROGRAM" check patched
+grep -q 'but the outcome holds' out
+grep -q 'Patched, and the squares agree after every turn' out
+grep -v '^fix ' patched | cmp largest -
+"$PROGRAM" patch patched | cmp patched -

@@ -33,4 +33,5 @@ expect_text err 'no such file or folder'
 if [ -c /dev/full ]; then
   expect_exit 2 sh -c '"$0" check calm > /dev/full' "$PROGRAM"
   expect_text err 'linger: '
+  expect_exit 2 sh -c '"$0" patch hasty > /dev/full' "$PROGRAM"
 fi
