@@ -84,7 +84,7 @@ fn are_allowed(statuses: Statuses) -> Bool {
   })
 }
 
-pub type Runner { pub readonly base: Abilities, statuses: Statuses }
+pub type Runner { pub readonly base: Abilities, pub readonly statuses: Statuses }
   // An effect never stacks past its limit.
   claim every effect: Effect { @statuses[Int(effect)].stacks <= limit(effect) }
   claim every method { @base == old @base }

@@ -110,7 +110,7 @@ fn NewGame.apply(edit self, fix: Fix) {
   // The runner that's named has just the fix's effects, and the others are left alone.
   claim every lane, runner in @runners {
     if fix is :runner(named, _, statuses) and named == lane {
-      runner.condition().statuses == statuses
+      runner.statuses == statuses
     } else {
       runner == (old @runners)[lane]
     }
