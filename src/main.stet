@@ -130,6 +130,14 @@ fn cut_file(file: cli.FileOrDash, keep: Symptom?) -> u8 {
 }
 
 fn patch_file(file: cli.FileOrDash) -> u8 {
+  claim if succeeds {
+    if read_source failed _ or replay.parse failed _ {
+      result == 2 and io.write_stdout never called
+    } else {
+      result == 0 and io.printed() is some(out) and patch.was_played_as_one_race(out)
+    }
+  }
+
   source = read_source(file) catch e { return complain(e.message) }
   patched = patch.with_needed_fixes(source) catch e { return complain(problem_text(file, e)) }
   io.write_stdout(patched)

@@ -5,6 +5,7 @@ import ./effects { AllowedStatuses }
 import ./fix { Fix }
 import ./game { Effect, Statuses }
 import ./new_game { NewGame }
+import ./playback
 import ./replay { Replay }
 
 // The new rules can't hold the old core's fourth stack of haste, so it counts as three.
@@ -57,8 +58,30 @@ fn needed_fixes(saved: Replay) -> List<List<Fix>> {
   needed
 }
 
+// This very text was read and played, and each runner had the same square, place and finish in both
+// versions after every turn.
+pub spec fn was_played_as_one_race(text: [u8]) -> Bool {
+  any replay.parse(source) returned saved {
+    source == text and any playback.play(played) returned turns {
+      played == saved and every turn in turns { turn.older.standings == turn.newer.standings }
+    }
+  }
+}
+
 // Fails if the source isn't a replay, even if only its fixes are at fault.
 pub fn with_needed_fixes(source: [u8]) -> List<u8> {
+  claim fails == (replay.parse failed _)
+  claim if succeeds { was_played_as_one_race(result) }
+
   saved = replay.parse(source)
-  replay.replace_fixes(source, saved.setup.lineup, needed_fixes(saved))
+  patched = replay.replace_fixes(source, saved.setup.lineup, needed_fixes(saved))
+
+  // Whether the fixes work rests on the C core, so the text is played just as `check` would play
+  // it.
+  reread = replay.parse(patched) catch _ { panic("a patched replay can be read") }
+  if playback.play(reread).any(turn => turn.older.standings != turn.newer.standings) {
+    panic("the fixes give each runner its old square, place and finish")
+  }
+
+  patched
 }
