@@ -16,8 +16,29 @@ fn without_fourth_haste(statuses: Statuses) -> Statuses {
   allowed
 }
 
+// These are the old version's effects, but for a fourth stack of haste.
+spec fn are_old_effects(statuses: Statuses, older: Statuses) -> Bool {
+  every effect: Effect {
+    (status, was) = (statuses[Int(effect)], older[Int(effect)])
+    status.turns_left == was.turns_left
+      and status.stacks == (if effect == :haste and was.stacks == 4 { 3 } else { was.stacks })
+  }
+}
+
 // Abilities aren't compared. They follow from the effects, but for the old core's bugs.
 fn runner_fix(older: Snapshot, newer: Snapshot, lane: Size) -> Fix? {
+  // A runner gets a fix exactly when it needs one, and that gives it the old square and effects.
+  claim (result is none)
+    == (newer.progress.standings[lane].position == older.progress.standings[lane].position
+      and are_old_effects(newer.conditions[lane].statuses, older.conditions[lane].statuses))
+
+  claim if result is some(fix) {
+    fix is :runner(named, square, given)
+      and named == lane
+      and square == older.progress.standings[lane].position
+      and are_old_effects(given, older.conditions[lane].statuses)
+  }
+
   position = older.progress.standings[lane].position
   statuses = without_fourth_haste(older.conditions[lane].statuses)
   is_in_step = position == newer.progress.standings[lane].position
