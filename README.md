@@ -1,6 +1,6 @@
 # linger
 
-Meadow Dash is a turn-based race with an old C core, in legacy/. `linger` keeps that core's movement and random numbers, and replaces its status effect rules with those in src/effects.stet. It plays a saved replay in both versions, compares every turn, and cuts a match that diverges down to the moves that matter.
+Meadow Dash is a turn-based race with an old C core, in legacy/. `linger` keeps that core's movement and random numbers, and replaces its status effect rules with those in src/effects.stet. It plays a saved replay in both versions, compares every turn, and cuts a match that diverges down to the moves that matter. It can also patch a replay, so that the new rules show the race that the player ran.
 
 ## Running it
 
@@ -10,6 +10,7 @@ Build it with `stet build`, which needs a C compiler. That writes tmp/main, and 
     tmp/main check final.replay              # compare the versions; takes many files, or -
     tmp/main cut final.replay                # print the cut match, with its report as comments
     tmp/main cut final.replay --keep draws   # keep another kind of difference
+    tmp/main patch final.replay              # print the replay with the fixes that it needs
     tmp/main hunt --from 1 --to 1000         # compare many samples, and count the verdicts
 
 `check` and `hunt` exit with 0 if everything is the same, and with 1 if anything differs. Any command exits with 2 if it can't do its job, or with 101 if it or the core's process crashes. The first `cut` above prints:
@@ -57,7 +58,7 @@ A match's changes of outcome are its swaps and lone finishes after its last play
 
 ## What it finds
 
-The old core has two bugs, which the new rules don't copy. A boost pad gives a fourth stack of haste, and fatigue gives back more grip than it took from a hare. Of the first 20,000 samples, 29% differ, and 13% have another outcome. One of those bugs shows at the first difference in each.
+The old core has two bugs, which the new rules don't copy. A boost pad gives a fourth stack of haste, and fatigue gives back more grip than it took from a hare. Of the first 20,000 samples, 29% differ, and 13% have another outcome. One of those bugs shows at the first difference in each. Of the first 2,000, 243 have another outcome, and none does once it's patched.
 
 ## Replays and the game
 
@@ -77,28 +78,58 @@ A replay that stops at the end of a line is a shorter match. `check` can't tell 
 | fatigue | 2 | 2 or 3 | speed -1, grip -15 | | |
 | stuck | 1 | 2 or 3 | speed -4 | | immunity, when it expires |
 
+## Fixes and patching
+
+Any turn's line may be followed by fixes:
+
+    fix seed 12345
+    fix goat 19 haste 3 2 fatigue 1 1
+
+The old version ignores them. The new one applies them in order, once that turn's effects have counted down, and before the versions are compared or the race is judged over. Fixes after an unplayed turn have to be well formed, but aren't applied.
+
+- **`fix seed N`** sets the generator's state.
+- **`fix RUNNER SQUARE`** puts a runner on a square from 0 to 999, which can make or undo a finish in that turn. A runner who finished earlier keeps its square. Either way, it then has just the effects listed, each with its stacks and turns left.
+
+A fix is an error if it's malformed, comes before the first turn, names a runner who isn't racing or repeats an effect. So are stacks or turns that are 0 or above the table's, haste with mud, and immunity with mud or stuck.
+
+`patch` drops a replay's fix lines, and keeps every other line. After each played turn, it writes the old generator's state if the new one's differs, and then the old square and effects of each runner for whom they differ. Four stacks of haste count as three, and the hare's extra grip is never copied.
+
+So `check` still shows the old core's bugs and any unequal draws in a patched replay. If a replay has a fix, the report's last line says whether the squares agree after every turn. If no known bug shows at the first difference, and a fix had been applied by then, it suspects the fixes. `cut` refuses a replay that has a fix.
+
 ## What's proved
 
 These hold whatever the C core returns. They're about runs that don't panic.
 
 **The new rules**
-- In every turn that's compared, no effect is past its limit, and a runner who has no effects has exactly the base values that the core gave for its own animal.
-- A runner who picks up nothing for seven turns has no effects left, triggered ones included.
+- In every turn that's compared, no effect is past its limit, and a runner who has no effects has exactly the base values that the core gave for its own animal. That holds after any fix too.
+- A runner who picks up nothing and gets no fix for seven turns has no effects left, triggered ones included.
 - An immune runner is never muddy or stuck, and nobody is both hasted and muddy.
 
 **Playing a replay**
 - Both versions start from the replay's setup and get its turns in order, until the moves run out or both races are over.
 - The new version hands the core that setup and each runner's own move, once to act and once to move. Until a runner picks something up in a turn, the core gets the aim and speed that it showed after the last one.
-- Every one of those turns is recorded, as each version stood just after it. A turn's draws are how far the core's count rose in that turn alone.
+- Every one of those turns is recorded, as each version stood just after it and its fixes. A turn's draws are how far the core's count rose in that turn alone.
+
+**Fixes**
+- The new version gets each played turn's fixes once, in order, before that turn is recorded. Applying them never has the core draw, act or move, and never reaches the old version.
+- The runner that a fix names has just the effects listed, and the others' effects stay as they were. The core is given just the seed or the square that the fix says, and the square only if it counts that runner as having run in this turn.
 
 **The report**
 - A match is called the same exactly when the versions agree after every turn, and the first difference that's found really is the first.
 - The verdict names the gravest kind of difference that the match has. It says "the outcome changes" exactly when a runner's last place or finish differs, and the report begins with it.
 - Whatever the verdict, the table of draws is given a row for each turn whose draws differ, once and in order, and for no other. Their wording and layout are only tested.
+- If a replay has a fix, the report's last line says that the squares agree exactly when they do after every turn.
 - `check` goes through every file, and prints the report of each replay that it can read. Its code for a file is 0 if the versions always agree, 1 if they don't and 2 if it can't be read, and the worst one counts. `hunt`'s code is 1 exactly when a match that it played differs.
 - `hunt` counts each seed from `--from` to `--to` exactly once, by how that seed's sample played, and the counts of its verdicts add up to the number of seeds.
 
+**Patching**
+- It's checked on every call that each runner has the same square, place and finish in both versions after every turn. `patch` reads and plays the very text that it's about to print, and would crash rather than print one that fails. That this never happens is only tested.
+- Its code is 0 if it can read the replay. Otherwise it's 2, and no replay is printed.
+- Given how a runner stands in both versions, it gets a fix exactly when its square or effects differ, with four stacks of haste as three. That fix has the old square and effects.
+- Once the text is split into lines, only fix lines are added or dropped, and the others stay as they were, in order. Splitting and joining the lines is only tested.
+
 **Cutting**
+- `cut` refuses a replay that has a fix, with the code 2.
 - The cut match was played from the start, and showed the difference that was asked for. Its verdict names a difference that the replay has.
 - Each of its swaps and lone finishes is one that the replay has.
 - Each bug that's found in it was found in the replay too, for the same runner. Its first difference is put down to a known bug exactly when the replay's is. Finding the bugs is only tested.
@@ -110,10 +141,12 @@ The proofs about cutting speak of the plays that the cutter made. That a later p
 ## What's only tested
 
 - That the C core counts its draws from zero, gives each animal the right base values, and plays a match the same way every time.
+- That the core takes a fix's seed and square, that places and finishes follow, and that it knows who finished in an earlier turn.
 - That the new rules match the old core, draw for draw, until one of its two bugs shows. That covers the table of effects above, apart from its limits.
-- The wording and layout of the report below its verdict, and which bug it blames.
+- The wording and layout of the report below its verdict, and whether it blames a bug, the fixes or the new rules.
+- When `patch` fixes the seed, the order, place and wording of its fixes, and that patching again changes nothing.
 - Which difference `cut` keeps, that it can drop the moves after the race's end before it begins, and what it prints.
-- Reading and writing replays, including their line endings and the line numbers in errors.
+- Reading and writing replays, including their fixes, their line endings and the line numbers in errors.
 - Making samples, which verdict `hunt` counts a match under, and the table that it prints.
 - The command line, and that the program exits with its command's code, or with 2 if that command's output is lost.
 
