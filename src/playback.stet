@@ -94,6 +94,7 @@ pub fn play(replay: Replay) -> List<Turn> {
   var old_game = OldGame.start(replay.setup), new_game = NewGame.start(replay.setup)
   var turns = List<Turn>(), old_draws = 0, new_draws = 0
   for at, moves in replay.turns {
+    invariant OldGame.play.calls.size == at
     invariant NewGame.play.calls.size == at and NewGame.apply_fixes.calls.size == at
     invariant is_record_of_snapshots(turns)
     invariant old_draws == draws_after(old_snapshots(), turns.size)
