@@ -1,13 +1,13 @@
 # Notes
 
 ## Open questions
-- Should `check` call a match different if a `fix seed` leaves the two generators in different states, and nothing else ever differs? For now it doesn't, since the ticket has `check` keep its verdicts, and those compare squares, places, abilities, effects and numbers of draws. `patch` never writes such a fix.
+None.
 
 ## Rules that must always hold
 1. If the two versions draw different numbers of random values in a turn, that turn is reported.
 2. Under the new rules, an effect never stacks past its limit, even by a fix.
 3. Under the new rules, when all of a runner's effects have ended, its abilities are exactly its base values. That includes a runner whom a fix leaves without effects.
-4. A match is never called the same if the versions differ after any turn.
+4. A match is never called the same if the versions differ after any turn. The generators' states alone aren't a difference, since no player could tell.
 5. A saved replay that has no fixes plays just as it did before, unless the old core broke rule 2 or 3 in it. The grip bug counts as breaking rule 3 from the turn in which fatigue gives back too much, even while another effect lasts.
 6. A cut match still shows the difference. Its verdict is true of the replay, it has no swap or lone finish that the replay doesn't have, and no runner meets a bug in it that it didn't meet there. It has no turn, runner, move or square that it could lose and still do all that.
 7. A replay gets the same answer whichever of the three line endings each of its lines has.
@@ -15,6 +15,8 @@
 9. A fix draws no random value, picks nothing up and triggers nothing. The old version ignores it.
 10. In a replay that `patch` prints, each runner has the same square, place and finish in both versions after every turn.
 11. Patching changes only fix lines and line endings, and patching again changes nothing.
+12. Each replay's verdict, and the exit code, are the same with `--brief` as without it.
+13. With `--brief`, each file that's given is counted under exactly one of the four totals, and they add up to the number checked.
 
 ## Other rules
 - The code in legacy/ stands for what shipped, so its two bugs stay. The new rules don't copy them, and each replay that this changes is reported.
@@ -27,7 +29,7 @@
 - Play goes on past a difference, until the moves run out or every runner has finished in both versions. Any later moves and fixes have to be well formed, but aren't played.
 - A carriage return and the line feed straight after it are always one ending, so an error's line number never counts a blank line between them, and `patch` prints none there.
 - A fix belongs to the nearest turn above it, even past comments and blank lines. It may be indented, and may have a comment.
-- A fix that's never applied still counts as one that the replay has, so the report says "Patched" and `cut` refuses it. One that's applied and changes nothing still makes the report suspect the fixes.
+- A fix that's never applied still counts as one that the replay has, so `check` calls it patched, with or without `--brief`, and `cut` refuses it. One that's applied and changes nothing still makes the report suspect the fixes.
 - `patch` can't read a replay that has a bad fix, though it would have dropped that line. It keeps a byte order mark, and any bytes in a comment that aren't UTF-8.
 - An animal can run in only one lane of a replay.
 - `check` goes on past a replay that it can't read, and then exits with 2.
