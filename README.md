@@ -87,7 +87,7 @@ Any turn's line may be followed by fixes:
 
 The old version ignores them. The new one applies them in order, once that turn's effects have counted down, and before the versions are compared or the race is judged over. Fixes after an unplayed turn have to be well formed, but aren't applied.
 
-- **`fix seed N`** sets the generator's state.
+- **`fix seed N`** sets the generator's state. If that leaves the two generators in different states and nothing else ever differs, the match is still "the same", since no player could tell.
 - **`fix RUNNER SQUARE`** puts a runner on a square from 0 to 999, which can make or undo a finish in that turn. A runner who finished earlier keeps its square. Either way, it then has just the effects listed, each with its stacks and turns left.
 
 A fix is an error if it's malformed, comes before the first turn, names a runner who isn't racing or repeats an effect. So are stacks or turns that are 0 or above the table's, haste with mud, and immunity with mud or stuck.
