@@ -15,11 +15,15 @@ import ./sample
 
 // Replays races under the old effect rules and the new ones, to see whether anything changes.
 type Command =
-  | check(replays: Files)  // compare the two versions of each replay, turn by turn
+  | check(replays: Files, CheckOptions)  // compare the two versions of each replay, turn by turn
   | cut(replay: cli.FileOrDash, CutOptions)  // print a replay cut down to the moves that matter
   | patch(replay: cli.FileOrDash)  // print a replay with the fixes that the new rules need
   | sample(seed: u32)  // print a made-up replay
   | hunt(HuntOptions)  // compare many made-up replays, and count the verdicts
+
+data CheckOptions {
+  brief: Bool,  // print one line for each replay
+}
 
 data CutOptions {
   keep: Symptom?,  // the difference to keep, if not the gravest that the replay shows
@@ -33,6 +37,7 @@ data HuntOptions {
 Command is cli.Cli
 HuntOptions is cli.Cli { from as "--from SEED", to as "--to SEED" }
 CutOptions is cli.Cli { keep as "--keep" }
+CheckOptions is cli.Cli { brief as "--brief" }
 
 type Files = List<cli.FileOrDash> where it.size > 0
 
@@ -62,7 +67,7 @@ fn complain(message: Str) -> u8 {
   io.report(Exit.trouble.code, "linger: {system.unquoted_line(message)}")
 }
 
-fn check_file(file: cli.FileOrDash) -> u8 {
+fn check_file(file: cli.FileOrDash, is_brief: Bool) -> u8 {
   // It plays the replay that it read, and the report and the exit code are both about those turns.
   claim before playback.play(played) {
     any load(_) returned saved { saved == played }
@@ -72,12 +77,18 @@ fn check_file(file: cli.FileOrDash) -> u8 {
   claim if succeeds and load never failed {
     any playback.play(played) returned turns {
       result == (if compare.always_agree(turns) { 0 } else { 1 })
-        and any report.comparison(compared, lineup, first_fixed_turn) returned text {
-          compared == turns
-            and lineup == played.setup.lineup
-            and first_fixed_turn == played.first_fixed_turn()
-            and io.printed() is some(out)
-            and out.ends_with(text)
+        and io.printed() is some(out)
+        and if is_brief {
+          any report.brief(compared, has_fixes) returned text {
+            compared == turns and has_fixes == played.has_fixes() and out.ends_with(text)
+          }
+        } else {
+          any report.comparison(compared, lineup, first_fixed_turn) returned text {
+            compared == turns
+              and lineup == played.setup.lineup
+              and first_fixed_turn == played.first_fixed_turn()
+              and out.ends_with(text)
+          }
         }
     }
   }
@@ -85,23 +96,31 @@ fn check_file(file: cli.FileOrDash) -> u8 {
   saved = load(file) catch e { return complain(e.message) }
   turns = playback.play(saved)
   name = printf.replace_control_chars(file.text())
-  remarks = report.comparison(turns, saved.setup.lineup, saved.first_fixed_turn())
+  remarks = if is_brief {
+    report.brief(turns, saved.has_fixes())
+  } else {
+    report.comparison(turns, saved.setup.lineup, saved.first_fixed_turn())
+  }
+
   io.write_stdout("{name}: {remarks}")
   if compare.gravest_symptom(turns) is none { Exit.ok.code } else { Exit.differs.code }
 }
 
 // A replay that can't be read doesn't stop the others from being checked.
-fn check_files(files: Files) -> u8 {
+fn check_files(files: Files, is_brief: Bool) -> u8 {
   // Every file is checked, and none is hidden behind a better one's exit code.
-  claim before check_file(file) { files.get(check_file.calls.size) == file }
+  claim before check_file(file, brief) {
+    files.get(check_file.calls.size) == file and brief == is_brief
+  }
+
   claim if succeeds {
     check_file.calls.size == files.size
-      and (every check_file(_) returned code { code <= result })
-      and any check_file(_) returned code { code == result }
+      and (every check_file(_, _) returned code { code <= result })
+      and any check_file(_, _) returned code { code == result }
   }
 
   var code = Exit.ok.code
-  for file in files { code = max(code, check_file(file)) }
+  for file in files { code = max(code, check_file(file, is_brief)) }
   code
 }
 
@@ -166,7 +185,7 @@ fn hunt_samples(options: HuntOptions) -> u8 {
 
 fn run(command: Command) -> u8 {
   match command {
-    :check(files) => check_files(files)
+    :check(files, options) => check_files(files, options.brief)
     :cut(file, options) => cut_file(file, options.keep)
     :patch(file) => patch_file(file)
     :sample(seed) => print_sample(seed)

@@ -577,3 +577,150 @@ test "patch prints nothing if it can't read the replay, or one of its fixes" wit
       == CommandResult { exit_code: 2, stderr: "linger: \"missing\": no such file or folder\n" }
   })
 }
+
+const semi_final = """
+  seed 633
+  track ~*>>>>~*>>..~.>.~...~...>>...>
+  runners fox badger
+  . sprint
+  drink .
+  drink .
+  drink sprint
+  drink drink
+
+  """
+
+const patched_semi_final =
+  "{semi_final}fix fox 24 haste 3 2\nfix badger 27 haste 3 2\n. drink\nfix fox 33 haste 3 1\n"
+
+const lone_finish = """
+  seed 355
+  track >.>...>>.~..>.>.>...
+  runners toad hare goat
+  drink . drink
+  drink sprint sprint
+  drink drink .
+  . drink throw
+
+  """
+
+const drifting_grip = """
+  seed 811
+  track >...~~...>>.~.~~.>~.>..
+  runners fox hare
+  sprint sprint
+  . throw
+  . sprint
+  drink sprint
+  guard drink
+  drink throw
+  . sprint
+
+  """
+
+const archive: List<(Text, Text)> = [
+  ("empty", short_race),
+  ("one", short_race + ". .\n"),
+  ("heat", short_race + ". .\n".repeat(4)),
+  ("semi", semi_final + ". drink\n"),
+  ("saved", patched_semi_final),
+  ("lone", lone_finish),
+  ("grip", drifting_grip),
+  ("edited", short_race + ". .\n. .\n. .\nfix fox 0\nfix fox 11\n"),
+  ("muddy", short_race + ". .\nfix fox 6 fatigue 1 2 mud 3 4\n. .\n"),
+  ("weary", short_race + ". .\nfix fox 4 immunity 1 2\n"),
+  ("late", short_race + ". .\n".repeat(5) + "fix fox 0 stuck 1 3\n"),
+  ("reseeded", short_race + ". .\nfix seed 4\n"),
+  ("torn", short_race + ". .\n.\n"),
+  ("wrong", short_race + ". .\nfix fox 4 haste 4 2\n"),
+]
+
+fn with_archive(scene: fn()) {
+  with_tool(() => {
+    for (name, saved) in archive { write_file(name, saved) }
+    scene()
+  })
+}
+
+test "--brief gives one line to each replay that can be read, in order" with scenarios {
+  with_archive(() => {
+    expect run_command("check --brief heat semi torn saved edited") == CommandResult {
+      exit_code: 2,
+      stdout: """
+        heat: the same after 4 turns
+        semi: the outcome changes: the runners end in another order
+        saved: a runner differs, but the outcome holds (patched)
+        edited: the outcome changes: a runner finishes in only one version (patched, but the squares first differ in turn 3)
+
+        """,
+      stderr: "linger: torn:5: a turn needs exactly one move for each runner\n",
+    }
+  })
+}
+
+test "--brief can come before, among or after the files" with scenarios {
+  arguments = each("--brief empty one heat", "empty --brief one heat", "empty one heat --brief")
+  with_archive(() => {
+    expect run_command("check {arguments}") == CommandResult {
+      stdout: """
+        empty: the same after 0 turns
+        one: the same after 1 turn
+        heat: the same after 4 turns
+
+        """,
+    }
+  })
+}
+
+test "--brief checks a file twice if it's named twice" with scenarios {
+  with_archive(() => {
+    expect run_command("check --brief lone grip lone") == CommandResult {
+      exit_code: 1,
+      stdout: """
+        lone: the outcome changes: a runner finishes in only one version
+        grip: a runner differs, but the outcome holds
+        lone: the outcome changes: a runner finishes in only one version
+
+        """,
+    }
+  })
+}
+
+test "--brief reads standard input" with scenarios {
+  with_tool(() => {
+    saved = patched_semi_final.replace("\n", "\r\n")
+    expect run_command("check --brief -", input: saved) == CommandResult {
+      exit_code: 1,
+      stdout: """
+        -: a runner differs, but the outcome holds (patched)
+
+        """,
+    }
+  })
+}
+
+test "--brief calls a replay patched if it has any fix, even one that's never applied"
+    with scenarios {
+  with_archive(() => {
+    expect run_command("check --brief muddy weary late") == CommandResult {
+      exit_code: 1,
+      stdout: """
+        muddy: a runner differs, but the outcome holds (patched, but the squares first differ in turn 1)
+        weary: a runner differs, but the outcome holds (patched)
+        late: the same after 4 turns (patched)
+
+        """,
+    }
+  })
+}
+
+test "--brief calls a match the same if only the generators' states differ" with scenarios {
+  with_archive(() => {
+    expect run_command("check --brief reseeded") == CommandResult {
+      stdout: """
+        reseeded: the same after 1 turn (patched)
+
+        """,
+    }
+  })
+}

@@ -31,6 +31,15 @@ fn verdict(turns: [Turn]) -> Str {
   headline(compare.gravest_symptom(turns))
 }
 
+// How a report begins, whether or not it's brief.
+fn opening(turns: [Turn]) -> Text {
+  if compare.first_difference(turns) is none {
+    "{verdict(turns)} after {turns.size.with_noun("turn", "turns")}"
+  } else {
+    verdict(turns)
+  }
+}
+
 fn status_text(status: Status) -> Text {
   if status.stacks == 0 { return "none" }
   "x{status.stacks} for {Int(status.turns_left).with_noun("turn", "turns")}"
@@ -145,14 +154,26 @@ pub fn comparison(turns: [Turn], lineup: Lineup, first_fixed_turn: Size? = none)
   claim first_fixed_turn is none or result.ends_with(patched_text(turns))
 
   last_line = if first_fixed_turn is none { "" } else { patched_text(turns) }
-  at = compare.first_difference(turns)
-    else return "{verdict(turns)} after {turns.size.with_noun("turn", "turns")}\n" + last_line
+  at = compare.first_difference(turns) else return "{opening(turns)}\n" + last_line
 
   is_after_fix = first_fixed_turn is some(fixed) and fixed <= at
   suspect = if is_after_fix { "the fixes" } else { "the new rules" }
-  "{verdict(turns)}\n"
+  "{opening(turns)}\n"
     + first_difference_text(turns[at], at + 1, lineup, suspect)
     + draws_text(turns)
     + outcome_text(turns[turns.size - 1], turns.size, lineup)
     + last_line
+}
+
+fn patched_note(turns: [Turn]) -> Text {
+  match compare.first_unequal_squares(turns) {
+    none => " (patched)"
+    some(at) => " (patched, but the squares first differ in turn {at + 1})"
+  }
+}
+
+// One line that stands in for the whole comparison.
+pub fn brief(turns: [Turn], has_fixes: Bool) -> Text {
+  note = if has_fixes { patched_note(turns) } else { "" }
+  "{opening(turns)}{note}\n"
 }

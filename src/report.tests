@@ -102,3 +102,14 @@ test "the fixes are only suspected if one came by the turn of the first differen
   expect text.contains("\n  No known bug of the old core shows, so suspect {suspect}.\n")
   expect text.ends_with("\n  Patched, but the squares first differ in turn 3.\n")
 }
+
+test "a brief line names the first turn whose squares differ, even if they agree again later" {
+  var turns = playback.play(replay.parse("seed 1\ntrack {".".repeat(20)}\nrunners toad\n.\n.\n."))
+  turns[0].newer.conditions[0].abilities.aim += 1
+  verdict_text = "a runner differs, but the outcome holds"
+  expect brief(turns, has_fixes: true) == "{verdict_text} (patched)\n"
+  turns[1].newer.standings[0].position += 1
+  expect brief(turns, has_fixes: true)
+    == "{verdict_text} (patched, but the squares first differ in turn 2)\n"
+  expect brief(turns, has_fixes: false) == "{verdict_text}\n"
+}
