@@ -12,6 +12,7 @@ import ./playback
 import ./replay { Replay }
 import ./report
 import ./sample
+import ./totals { Finding }
 
 // Replays races under the old effect rules and the new ones, to see whether anything changes.
 type Command =
@@ -22,7 +23,7 @@ type Command =
   | hunt(HuntOptions)  // compare many made-up replays, and count the verdicts
 
 data CheckOptions {
-  brief: Bool,  // print one line for each replay
+  brief: Bool,  // print one line for each replay, and then the totals
 }
 
 data CutOptions {
@@ -48,6 +49,12 @@ table Exit | code: u8 {
   trouble  | 2
 }
 
+table exit_for(finding: Finding) -> Exit {
+  :same                              => :ok
+  :outcome_holds or :outcome_changes => :differs
+  :unreadable                        => :trouble
+}
+
 type Unreadable { message: Text }
 
 fn read_source(file: cli.FileOrDash) -> List<u8> {
@@ -67,16 +74,16 @@ fn complain(message: Str) -> u8 {
   io.report(Exit.trouble.code, "linger: {system.unquoted_line(message)}")
 }
 
-fn check_file(file: cli.FileOrDash, is_brief: Bool) -> u8 {
+fn check_file(file: cli.FileOrDash, is_brief: Bool) -> Finding {
   // It plays the replay that it read, and the report and the exit code are both about those turns.
   claim before playback.play(played) {
     any load(_) returned saved { saved == played }
   }
 
-  claim if succeeds and load failed _ { result == 2 }
+  claim if succeeds and load failed _ { exit_for(result).code == 2 }
   claim if succeeds and load never failed {
     any playback.play(played) returned turns {
-      result == (if compare.always_agree(turns) { 0 } else { 1 })
+      exit_for(result).code == (if compare.always_agree(turns) { 0 } else { 1 })
         and io.printed() is some(out)
         and if is_brief {
           any report.brief(compared, has_fixes) returned text {
@@ -93,7 +100,11 @@ fn check_file(file: cli.FileOrDash, is_brief: Bool) -> u8 {
     }
   }
 
-  saved = load(file) catch e { return complain(e.message) }
+  saved = load(file) catch e {
+    _ = complain(e.message)
+    return :unreadable
+  }
+
   turns = playback.play(saved)
   name = printf.replace_control_chars(file.text())
   remarks = if is_brief {
@@ -103,7 +114,7 @@ fn check_file(file: cli.FileOrDash, is_brief: Bool) -> u8 {
   }
 
   io.write_stdout("{name}: {remarks}")
-  if compare.gravest_symptom(turns) is none { Exit.ok.code } else { Exit.differs.code }
+  totals.finding_for(turns)
 }
 
 // A replay that can't be read doesn't stop the others from being checked.
@@ -115,12 +126,18 @@ fn check_files(files: Files, is_brief: Bool) -> u8 {
 
   claim if succeeds {
     check_file.calls.size == files.size
-      and (every check_file(_, _) returned code { code <= result })
-      and any check_file(_, _) returned code { code == result }
+      and (every check_file(_, _) returned finding { exit_for(finding).code <= result })
+      and any check_file(_, _) returned finding { exit_for(finding).code == result }
   }
 
-  var code = Exit.ok.code
-  for file in files { code = max(code, check_file(file, is_brief)) }
+  var findings = List<Finding>(), code = Exit.ok.code
+  for file in files {
+    finding = check_file(file, is_brief)
+    findings.push(finding)
+    code = max(code, exit_for(finding).code)
+  }
+
+  if is_brief { io.write_stdout(totals.line(findings)) }
   code
 }
 

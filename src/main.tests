@@ -642,7 +642,7 @@ fn with_archive(scene: fn()) {
   })
 }
 
-test "--brief gives one line to each replay that can be read, in order" with scenarios {
+test "--brief gives one line to each replay that can be read, and then the totals" with scenarios {
   with_archive(() => {
     expect run_command("check --brief heat semi torn saved edited") == CommandResult {
       exit_code: 2,
@@ -651,6 +651,7 @@ test "--brief gives one line to each replay that can be read, in order" with sce
         semi: the outcome changes: the runners end in another order
         saved: a runner differs, but the outcome holds (patched)
         edited: the outcome changes: a runner finishes in only one version (patched, but the squares first differ in turn 3)
+        checked 5: same 1, outcome holds 1, outcome changes 2, unreadable 1
 
         """,
       stderr: "linger: torn:5: a turn needs exactly one move for each runner\n",
@@ -666,13 +667,14 @@ test "--brief can come before, among or after the files" with scenarios {
         empty: the same after 0 turns
         one: the same after 1 turn
         heat: the same after 4 turns
+        checked 3: same 3, outcome holds 0, outcome changes 0, unreadable 0
 
         """,
     }
   })
 }
 
-test "--brief checks a file twice if it's named twice" with scenarios {
+test "--brief checks and counts a file twice if it's named twice" with scenarios {
   with_archive(() => {
     expect run_command("check --brief lone grip lone") == CommandResult {
       exit_code: 1,
@@ -680,6 +682,7 @@ test "--brief checks a file twice if it's named twice" with scenarios {
         lone: the outcome changes: a runner finishes in only one version
         grip: a runner differs, but the outcome holds
         lone: the outcome changes: a runner finishes in only one version
+        checked 3: same 0, outcome holds 1, outcome changes 2, unreadable 0
 
         """,
     }
@@ -693,6 +696,7 @@ test "--brief reads standard input" with scenarios {
       exit_code: 1,
       stdout: """
         -: a runner differs, but the outcome holds (patched)
+        checked 1: same 0, outcome holds 1, outcome changes 0, unreadable 0
 
         """,
     }
@@ -708,6 +712,7 @@ test "--brief calls a replay patched if it has any fix, even one that's never ap
         muddy: a runner differs, but the outcome holds (patched, but the squares first differ in turn 1)
         weary: a runner differs, but the outcome holds (patched)
         late: the same after 4 turns (patched)
+        checked 3: same 1, outcome holds 2, outcome changes 0, unreadable 0
 
         """,
     }
@@ -719,8 +724,55 @@ test "--brief calls a match the same if only the generators' states differ" with
     expect run_command("check --brief reseeded") == CommandResult {
       stdout: """
         reseeded: the same after 1 turn (patched)
+        checked 1: same 1, outcome holds 0, outcome changes 0, unreadable 0
 
         """,
+    }
+  })
+}
+
+test "--brief prints the totals even if no replay can be read" with scenarios {
+  with_archive(() => {
+    expect run_command("check --brief missing wrong") == CommandResult {
+      exit_code: 2,
+      stdout: "checked 2: same 0, outcome holds 0, outcome changes 0, unreadable 2\n",
+      stderr: """
+        linger: "missing": no such file or folder
+        linger: wrong:5: an effect's stacks are from 1 to its limit
+
+        """,
+    }
+  })
+}
+
+// What --brief should print, worked out from the words of the full reports.
+fn shortened(reports: Str, checked: Size) -> Text {
+  var lines = List<Text>()
+  for line in reports.lines() {
+    if not line.starts_with(" ") {
+      lines.push(line)
+    } else if line == "  Patched, and the squares agree after every turn." {
+      lines[lines.size - 1] += " (patched)"
+    } else if line.strip_prefix("  Patched, ") is some(rest) {
+      lines[lines.size - 1] += " (patched, {rest.trim_suffix(".")})"
+    }
+  }
+
+  same = lines.count(line => line.contains("the same"))
+  holds = lines.count(line => line.contains("outcome holds"))
+  changes = lines.count(line => line.contains("outcome changes"))
+  lines.map(line => "{line}\n").join("")
+    + "checked {checked}: same {same}, outcome holds {holds}, outcome changes {changes}, "
+    + "unreadable {checked - lines.size}\n"
+}
+
+test "--brief has the verdicts, the errors and the exit code of the full reports" with scenarios {
+  first = each("calm", "hasty", "semi", "missing")
+  with_archive(() => {
+    for (name, _) in archive {
+      full = run_command("check {first} {name}")
+      expect run_command("check --brief {first} {name}")
+        == CommandResult { ..full, stdout: shortened(full.stdout, checked: 2) }
     }
   })
 }

@@ -22,6 +22,12 @@ matches  verdict                                                       first see
       0  of these differences aren't from a known bug of the old core
 END
 
+# Saved as an archive, the same samples add up to the same totals.
+for seed in $(seq 1 600); do "$PROGRAM" sample "$seed" > "$seed.replay"; done
+differs "$PROGRAM" check --brief ./*.replay
+[ "$(wc -l < out)" -eq 601 ]
+[ "$(tail -n 1 out)" = 'checked 600: same 437, outcome holds 82, outcome changes 81, unreadable 0' ]
+
 # Six runners on 250 squares, with far more turns than the race can last.
 awk 'BEGIN {
   split(". sprint drink throw guard drink .", moves, " ")
@@ -53,5 +59,8 @@ grep -q 'the runners end in another order' out
 differs "$PROGRAM" check patched
 grep -q 'but the outcome holds' out
 grep -q 'Patched, and the squares agree after every turn' out
+differs "$PROGRAM" check --brief largest patched
+grep -qx 'largest: the outcome changes: the runners end in another order' out
+grep -qx 'patched: .*, but the outcome holds (patched)' out
 grep -v '^fix ' patched | cmp largest -
 "$PROGRAM" patch patched | cmp patched -
