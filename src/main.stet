@@ -80,10 +80,14 @@ fn check_file(file: cli.FileOrDash, is_brief: Bool) -> Finding {
     any load(_) returned saved { saved == played }
   }
 
-  claim if succeeds and load failed _ { exit_for(result).code == 2 }
+  claim if succeeds and load failed _ {
+    result == :unreadable and exit_for(result).code == 2 and io.write_stdout never called
+  }
+
   claim if succeeds and load never failed {
     any playback.play(played) returned turns {
       exit_for(result).code == (if compare.always_agree(turns) { 0 } else { 1 })
+        and result == totals.finding_for(turns)
         and io.printed() is some(out)
         and if is_brief {
           any report.brief(compared, has_fixes) returned text {
@@ -130,8 +134,23 @@ fn check_files(files: Files, is_brief: Bool) -> u8 {
       and any check_file(_, _) returned finding { exit_for(finding).code == result }
   }
 
+  // The totals count each file once, by what was found in it. They come last, and only if brief.
+  claim before totals.line(counted) {
+    counted.size == files.size
+      and every at in 0..files.size { check_file.calls.get(at)?.result == counted[at] }
+  }
+
+  claim if not is_brief { totals.line never called }
+  claim if succeeds and is_brief {
+    any totals.line(_) returned text { last io.write_stdout(out) returned _ and out == text.bytes }
+  }
+
   var findings = List<Finding>(), code = Exit.ok.code
   for file in files {
+    invariant findings.is_empty()
+      or any check_file(_, _) returned found { exit_for(found).code == code }
+    invariant not findings.is_empty() or code == 0
+
     finding = check_file(file, is_brief)
     findings.push(finding)
     code = max(code, exit_for(finding).code)

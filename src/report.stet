@@ -146,6 +146,7 @@ fn patched_text(turns: [Turn]) -> Text {
 // if the replay has no fixes.
 pub fn comparison(turns: [Turn], lineup: Lineup, first_fixed_turn: Size? = none) -> Text {
   claim result.starts_with(verdict(turns))
+  claim result.starts_with("{opening(turns)}\n")
 
   // Whatever the verdict, the turns whose draws differ are reported.
   claim compare.draw_alike(turns) or result.contains(draws_table(draws_rows(turns)))
@@ -166,6 +167,8 @@ pub fn comparison(turns: [Turn], lineup: Lineup, first_fixed_turn: Size? = none)
 }
 
 fn patched_note(turns: [Turn]) -> Text {
+  claim (result == " (patched)") == every turn in turns { compare.have_same_squares(turn) }
+
   match compare.first_unequal_squares(turns) {
     none => " (patched)"
     some(at) => " (patched, but the squares first differ in turn {at + 1})"
@@ -174,6 +177,14 @@ fn patched_note(turns: [Turn]) -> Text {
 
 // One line that stands in for the whole comparison.
 pub fn brief(turns: [Turn], has_fixes: Bool) -> Text {
+  // It has the full report's verdict and first line, and only adds to that if there's a fix.
+  claim result.starts_with(verdict(turns))
+  claim if has_fixes {
+    result == "{opening(turns)}{patched_note(turns)}\n"
+  } else {
+    result == "{opening(turns)}\n"
+  }
+
   note = if has_fixes { patched_note(turns) } else { "" }
   "{opening(turns)}{note}\n"
 }

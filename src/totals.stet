@@ -12,6 +12,13 @@ pub table Finding | label: Str {
 }
 
 pub fn finding_for(turns: [Turn]) -> Finding {
+  // These are the terms in which report.verdict's words are proved.
+  spec outcome_holds = compare.end_in_same_order(turns) and compare.end_with_same_finishers(turns)
+  claim (result == :same) == compare.always_agree(turns)
+  claim (result == :outcome_holds) == (outcome_holds and not compare.always_agree(turns))
+  claim (result == :outcome_changes) == not outcome_holds
+  claim result != :unreadable
+
   match compare.gravest_symptom(turns) {
     none => :same
     some(:state | :draws) => :outcome_holds
@@ -20,6 +27,15 @@ pub fn finding_for(turns: [Turn]) -> Finding {
 }
 
 pub fn line(findings: [Finding]) -> Text {
+  // Each total is printed beside its own words, and they add up to the number checked.
+  spec same = findings.count(finding => finding == :same)
+  spec holds = findings.count(finding => finding == :outcome_holds)
+  spec changes = findings.count(finding => finding == :outcome_changes)
+  spec unreadable = findings.count(finding => finding == :unreadable)
+  claim same + holds + changes + unreadable == findings.size
+    and result
+      == "checked {findings.size}: same {same}, outcome holds {holds}, outcome changes {changes}, unreadable {unreadable}\n"
+
   counts = Finding.all.map(kind => "{kind.label} {findings.count(finding => finding == kind)}")
   "checked {findings.size}: {counts.join(", ")}\n"
 }
