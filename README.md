@@ -8,6 +8,7 @@ Build it with `stet build`, which needs a C compiler. That writes tmp/main, and 
 
     tmp/main sample 25 > final.replay        # make up a replay
     tmp/main check final.replay              # compare the versions; takes many files, or -
+    tmp/main check --brief *.replay          # print one line for each, and then the totals
     tmp/main cut final.replay                # print the cut match, with its report as comments
     tmp/main cut final.replay --keep draws   # keep another kind of difference
     tmp/main patch final.replay              # print the replay with the fixes that it needs
@@ -55,6 +56,18 @@ There are four kinds of difference. The verdict names the gravest, which is also
 | `state` | Any square, place, ability, effect or number of draws differs after some turn. |
 
 A match's changes of outcome are its swaps and lone finishes after its last played turn. In a swap, a runner is ahead of another in the old version and behind it in the new. In a lone finish, a runner has finished in one version only. Whichever kind is kept, a cut match only has changes that its replay has, for the same runners and the same way round. It needn't have them all, or run to the finish.
+
+## Checking an archive
+
+With `--brief`, before or after the file names, `check` prints one line for each replay in place of its report, and then the totals:
+
+    heat: the same after 4 turns
+    semi: the outcome changes: the runners end in another order
+    saved: a runner differs, but the outcome holds (patched)
+    edited: the outcome changes: a runner finishes in only one version (patched, but the squares first differ in turn 3)
+    checked 5: same 1, outcome holds 1, outcome changes 2, unreadable 1
+
+The verdicts and the exit code are those of the full reports. A plain `(patched)` means that the replay has a fix, and that the squares agree after every turn. A file that's named twice is checked and counted twice. One that can't be read gets its message on standard error and no line, and counts as unreadable.
 
 ## What it finds
 
@@ -119,8 +132,13 @@ These hold whatever the C core returns. They're about runs that don't panic.
 - The verdict names the gravest kind of difference that the match has. It says "the outcome changes" exactly when a runner's last place or finish differs, and the report begins with it.
 - Whatever the verdict, the table of draws is given a row for each turn whose draws differ, once and in order, and for no other. Their wording and layout are only tested.
 - If a replay has a fix, the report's last line says that the squares agree exactly when they do after every turn.
-- `check` goes through every file, and prints the report of each replay that it can read. Its code for a file is 0 if the versions always agree, 1 if they don't and 2 if it can't be read, and the worst one counts. `hunt`'s code is 1 exactly when a match that it played differs.
+- `check` goes through every file, and prints the report or the brief line of each replay that it can read. Its code for a file is 0 if the versions always agree, 1 if they don't and 2 if it can't be read, and the worst one counts. `hunt`'s code is 1 exactly when a match that it played differs.
 - `hunt` counts each seed from `--from` to `--to` exactly once, by how that seed's sample played, and the counts of its verdicts add up to the number of seeds.
+
+**`check --brief`**
+- A replay's line has the verdict that its full report begins with. Nothing is added unless the replay has a fix, and then a plain "(patched)" is added exactly when the squares agree after every turn. The rest of that note is only tested.
+- The exit code follows the rule above, with or without `--brief`.
+- Each file that's given is counted under exactly one of the four totals: the one for its verdict, or "unreadable" if it can't be read. They add up to the number checked, which is the number of files, and are printed last.
 
 **Patching**
 - It's checked on every call that each runner has the same square, place and finish in both versions after every turn. `patch` reads and plays the very text that it's about to print, and would crash rather than print one that fails. That this never happens is only tested.
@@ -144,6 +162,7 @@ The proofs about cutting speak of the plays that the cutter made. That a later p
 - That the core takes a fix's seed and square, that places and finishes follow, and that it knows who finished in an earlier turn.
 - That the new rules match the old core, draw for draw, until one of its two bugs shows. That covers the table of effects above, apart from its limits.
 - The wording and layout of the report below its verdict, and whether it blames a bug, the fixes or the new rules.
+- The name at the start of a report or a brief line, the number of turns after "the same", and the turn that either gives for the first unequal squares.
 - When `patch` fixes the seed, the order, place and wording of its fixes, and that patching again changes nothing.
 - Which difference `cut` keeps, that it can drop the moves after the race's end before it begins, and what it prints.
 - Reading and writing replays, including their fixes, their line endings and the line numbers in errors.
