@@ -111,7 +111,7 @@ So `check` still shows the old core's bugs and any unequal draws in a patched re
 
 ## What's proved
 
-These hold whatever the C core returns. They're about runs that don't panic.
+These hold whatever the C core returns, in any run that doesn't crash or lose its output. They start from the replay as it was read. Reading it is only tested, and so is telling whether it has a fix, and which turn a fix follows.
 
 **The new rules**
 - In every turn that's compared, no effect is past its limit, and a runner who has no effects has exactly the base values that the core gave for its own animal. That holds after any fix too.
@@ -120,17 +120,18 @@ These hold whatever the C core returns. They're about runs that don't panic.
 
 **Playing a replay**
 - Both versions start from the replay's setup and get its turns in order, until the moves run out or both races are over.
-- The new version hands the core that setup and each runner's own move, once to act and once to move. Until a runner picks something up in a turn, the core gets the aim and speed that it showed after the last one.
-- Every one of those turns is recorded, as each version stood just after it and its fixes. A turn's draws are how far the core's count rose in that turn alone.
+- In each turn, the new version gives the core each runner's own move, once to act and then once to move. Until a runner picks up an effect in that turn, it has the aim and speed that it had after the last one.
+- Every played turn is recorded, as each version stood just after it and its fixes. A turn's draws are those that the core counted in that turn alone.
 
 **Fixes**
 - The new version gets each played turn's fixes once, in order, before that turn is recorded. Applying them never has the core draw, act or move, and never reaches the old version.
-- The runner that a fix names has just the effects listed, and the others' effects stay as they were. The core is given just the seed or the square that the fix says, and the square only if it counts that runner as having run in this turn.
+- The runner that a fix names has just the effects listed, and the others' effects stay as they were.
+- The core is given just the seed or the square that the fix says. A runner is moved only if the core says that it ran in this turn.
 
 **The report**
 - A match is called the same exactly when the versions agree after every turn, and the first difference that's found really is the first.
 - The verdict names the gravest kind of difference that the match has. It says "the outcome changes" exactly when a runner's last place or finish differs, and the report begins with it.
-- Whatever the verdict, the table of draws is given a row for each turn whose draws differ, once and in order, and for no other. Their wording and layout are only tested.
+- Whatever the verdict, each turn whose draws differ is picked for the report's table of draws, once and in order, and no other turn is. Writing out that table is only tested.
 - If a replay has a fix, the report's last line says that the squares agree exactly when they do after every turn.
 - `check` goes through every file, and prints the report or the brief line of each replay that it can read. Its code for a file is 0 if the versions always agree, 1 if they don't and 2 if it can't be read, and the worst one counts. `hunt`'s code is 1 exactly when a match that it played differs.
 - `hunt` counts each seed from `--from` to `--to` exactly once, by how that seed's sample played, and the counts of its verdicts add up to the number of seeds.
@@ -143,25 +144,26 @@ These hold whatever the C core returns. They're about runs that don't panic.
 **Patching**
 - It's checked on every call that each runner has the same square, place and finish in both versions after every turn. `patch` reads and plays the very text that it's about to print, and would crash rather than print one that fails. That this never happens is only tested.
 - Its code is 0 if it can read the replay. Otherwise it's 2, and no replay is printed.
-- Given how a runner stands in both versions, it gets a fix exactly when its square or effects differ, with four stacks of haste as three. That fix has the old square and effects.
-- Once the text is split into lines, only fix lines are added or dropped, and the others stay as they were, in order. Splitting and joining the lines is only tested.
+- A runner is found to need a fix exactly when its square or effects differ, counting four stacks of haste as three. That fix has the old square and effects. That every such fix reaches the printed replay is only tested.
+- The step that rewrites the lines only adds or drops fix lines, and keeps the others as they were, in order. Telling which lines are fixes is only tested, and so is splitting the file into lines and joining them again.
 
 **Cutting**
 - `cut` refuses a replay that has a fix, with the code 2.
-- The cut match was played from the start, and showed the difference that was asked for. Its verdict names a difference that the replay has.
+- The cut match was played from the start, and showed the difference that was asked for. Its verdict names a difference that the replay has, though maybe not the gravest. So with `--keep draws` or `--keep state`, it can say "the outcome holds" when the replay's outcome changes.
 - Each of its swaps and lone finishes is one that the replay has.
 - Each bug that's found in it was found in the replay too, for the same runner. Its first difference is put down to a known bug exactly when the replay's is. Finding the bugs is only tested.
-- Every match that has one turn, runner, move or square less was played too, and none of those did all of that. The last runner always stays, and a shorter match may still exist.
-- The cutter only takes things away, and runs out of cuts to try. That each play ends is only tested. The cutter refuses a match exactly when it has played it without seeing the difference.
+- Taking away any one more turn, runner, move or square was tried, and broke one of the three rules just above. The last runner always stays, and a shorter match may still exist.
+- Cutting only takes things away, so it runs out of cuts to try. That each play ends is only tested.
+- It finds nothing to cut exactly when the replay doesn't show the difference that was asked for.
 
-The proofs about cutting speak of the plays that the cutter made. That a later play gives the same result depends on the C core.
+These proofs are about the matches as `cut` played them. Getting the same result when you play one again depends on the C core.
 
 ## What's only tested
 
 - That the C core counts its draws from zero, gives each animal the right base values, and plays a match the same way every time.
 - That the core takes a fix's seed and square, that places and finishes follow, and that it knows who finished in an earlier turn.
 - That the new rules match the old core, draw for draw, until one of its two bugs shows. That covers the table of effects above, apart from its limits.
-- The wording and layout of the report below its verdict, and whether it blames a bug, the fixes or the new rules.
+- The numbers, wording and layout of the report below its verdict, and whether it blames a bug, the fixes or the new rules.
 - The name at the start of a report or a brief line, the number of turns after "the same", and the turn that either gives for the first unequal squares.
 - When `patch` fixes the seed, the order, place and wording of its fixes, and that patching again changes nothing.
 - Which difference `cut` keeps, that it can drop the moves after the race's end before it begins, and what it prints.
