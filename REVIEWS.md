@@ -21,3 +21,43 @@
        for _ in range(120): print(*r.choices(". sprint drink throw guard".split(), [45, 15, 15, 20, 5], k=6))'
 
 4. **An empty file name stops the whole check.** `check --brief a '' b`, as from an unset shell variable, says "REPLAYS: the path is empty" and exits with 2. It checks neither replay, and prints no totals. Should that name count as unreadable instead?
+
+## 2027-01-07, a second review, at 85a8b20
+
+**One bug, of speed only. No wrong answer was found.**
+
+### The bug: `cut` can take one or two minutes on a full-size race with much throwing
+**Input.** Six runners on 250 squares, who mostly throw mud. This prints the second replay in the table. For the others, change the three values in its second line.
+
+    python3 -c 'import random
+    seed, squares, moves = 252, [45, 10, 45, 0], [10, 5, 10, 70, 5]
+    r = random.Random(seed)
+    print("seed", seed)
+    print("track", "".join(r.choices(".>~*", squares, k=250)))
+    print("runners hare fox stoat goat badger toad")
+    for _ in range(140): print(*r.choices(". sprint drink throw guard".split(), moves, k=6))' > muddy
+    time tmp/main cut muddy
+
+**The right answer** is the same cut match, in seconds. These replays are within the limits, and `check` answers for the first two in under 0.1 s. A separate C++ program that tries the same cuts in the same order, on the code in legacy/ with no sandbox, takes under 2 s for each.
+
+**What it did.** It printed nothing for this long, with the machine to itself:
+
+| seed, squares, moves | Played turns | `cut` | The C++ program |
+|-|-|-|-|
+| `954, [75, 10, 12, 3], [10, 5, 10, 70, 5]` (a track like the samples') | 98 | 69 s | 1.2 s |
+| `252, [45, 10, 45, 0], [10, 5, 10, 70, 5]` | 101 | 95 s | 1.7 s |
+| `445, [10, 5, 85, 0], [5, 5, 3, 87, 0]` | 138 | 128 s | 1.8 s |
+
+**How common it is.** Each is the worst of 1,000 seeds for its mix. Going by the number of turns that are played again, a typical cut in these mixes takes about 20 s. With the samples' mix of moves, which the last review timed, the worst of 1,000 took 21 s.
+
+### What else was tried
+- **Cutting, against that C++ program:** 800 samples with each `--keep`. Both found the same 523 cut matches, and refused the same requests. Each cut match's comments were just what `check` says of it. README.md's example is still right.
+- **Where it runs:** a closed standard input, output or error, an empty environment, a deleted working folder, 16 file descriptors, an ignored SIGCHLD, a link to the program, and a missing main.foreign.
+- **Arguments:** files named `-`, `--brief`, `help` and `~`, a name that isn't UTF-8 or is too long, `..` after a link, and repeated or malformed options.
+- **Files cut short** at each byte inside a line, in three samples, with and without their patches.
+- **Memory:** `hunt` stays under 5 MB for 100,000 seeds. A replay with three million unplayed turns takes about a second, and at most 340 MB.
+
+### For the owner to decide
+The last review's four points are still open. These come on top of them.
+1. **A file that's cut in the middle of a line can be read without a warning too.** README.md only names the loss of whole lines. `sample 25 | head -c 96 | check --brief -` loses two of its four runners, says "the same after 0 turns", and exits with 0. `sample 25 | patch - | head -c 282` ends with `fix goat 1` in place of `fix goat 19` and its effects, and that fix is applied. Should `check` mention a last line that has no ending?
+2. **A stray large file is read whole before it's refused.** Among the replays, 200 MB of random bytes, like a video, took 5 s and 790 MB to be called unreadable at line 1. A few gigabytes could use up a machine's memory in a release check. Should a replay have a largest size?
