@@ -776,3 +776,109 @@ test "--brief has the verdicts, the errors and the exit code of the full reports
     }
   })
 }
+
+const unequal_archive: List<(Text, Text)> = [
+  ("final", without_fixes(matches.patched_final)),
+  (
+    "semi",
+    """
+      seed 860
+      track .......>>>>>~~.~......>>......
+      runners toad goat fox
+      . . sprint
+      sprint drink drink
+      throw drink .
+      drink guard drink
+      . sprint .
+      throw drink drink
+      """,
+  ),
+  ("heat", short_race + ". .\n".repeat(4)),
+  (
+    "lone",
+    """
+      seed 529
+      track ...>.~>.>..>..>>>*...>>.~...>.
+      runners stoat badger fox
+      drink sprint sprint
+      drink throw sprint
+      sprint drink throw
+      . . .
+      drink drink .
+      . drink drink
+      drink drink .
+      drink drink throw
+      """,
+  ),
+  (
+    "held",
+    """
+      seed 855
+      track .>>.~.....>.>.>..>>.>>>
+      runners stoat toad
+      throw drink
+      drink .
+      drink throw
+      drink drink
+      drink drink
+      . drink
+      """,
+  ),
+  (
+    "even",
+    """
+      seed 937
+      track >...>...>.>...>...~..>....>>.
+      runners toad stoat
+      . drink
+      sprint sprint
+      . drink
+      drink throw
+      drink .
+      sprint sprint
+      """,
+  ),
+  ("grip", matches.patched_grip),
+  ("early", short_race + ". .\nfix goat 12\n. .\nfix goat 0 haste 1 1\n. .\n. .\n"),
+  ("saved", matches.patched_final),
+]
+
+fn with_unequal_archive(scene: fn()) {
+  with_tool(() => {
+    for (name, saved) in unequal_archive { write_file(name, saved) }
+    scene()
+  })
+}
+
+test "--brief ends a line with the turns whose draws differ, whatever its verdict" with scenarios {
+  with_unequal_archive(() => {
+    expect run_command("check --brief final semi heat lone held even") == CommandResult {
+      exit_code: 1,
+      stdout: """
+        final: the outcome changes: the runners end in another order; unequal draws in turns 5, 6, 9, 10, 11, 12, 13, 14, 15
+        semi: the outcome changes: the runners end in another order; unequal draws in turn 5
+        heat: the same after 4 turns
+        lone: the outcome changes: a runner finishes in only one version; unequal draws in turns 3, 5, 6, 7, 8
+        held: the random draws differ, but the outcome holds; unequal draws in turns 4, 5
+        even: the outcome changes: the runners end in another order
+        checked 6: same 1, outcome holds 1, outcome changes 4, unreadable 0
+
+        """,
+    }
+  })
+}
+
+test "--brief names the turns whose draws differ after any patched note" with scenarios {
+  with_unequal_archive(() => {
+    expect run_command("check --brief grip early saved") == CommandResult {
+      exit_code: 1,
+      stdout: """
+        grip: the random draws differ, but the outcome holds (patched); unequal draws in turns 6, 10
+        early: the outcome changes: the runners end in another order (patched, but the squares first differ in turn 1); unequal draws in turn 2
+        saved: a runner differs, but the outcome holds (patched)
+        checked 3: same 0, outcome holds 2, outcome changes 1, unreadable 0
+
+        """,
+    }
+  })
+}
