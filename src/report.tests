@@ -113,3 +113,45 @@ test "a brief line names the first turn whose squares differ, even if they agree
     == "{verdict_text} (patched, but the squares first differ in turn 2)\n"
   expect brief(turns, has_fixes: false) == "{verdict_text}\n"
 }
+
+// The words that a reader would take for the numbers of turns with unequal draws, in any report.
+fn turns_named_unequal(text: Str) -> List<Text> {
+  var named = List<Text>()
+  for line in text.lines() {
+    if line.words().list() is ["turn", number, _, _] { named.push(number) }
+    if line.cut_text("unequal draws in turn").1 is some(rest) {
+      for number in rest.trim_prefix("s").split(',') { named.push(number.trim()) }
+    }
+  }
+
+  named
+}
+
+test "every report names just the turns whose draws differ, whatever else does" (
+  is_late: Bool,
+  draws: List<(u8, u8)>,
+  has_fixes: Bool,
+  swaps: Bool,
+  finishes: Bool,
+) {
+  even = playback.play(replay.parse("seed 1\ntrack {".".repeat(20)}\nrunners toad hare\n. ."))[0]
+
+  // A late turn has four digits, which mustn't be parted by a comma.
+  var turns = List.filled(if is_late { 998 } else { 0 }, even), expected = List<Text>()
+  for (older, newer) in draws {
+    var turn = even
+    turn.older.draws = older % 3
+    turn.newer.draws = newer % 3
+    turns.push(turn)
+    if older % 3 != newer % 3 { expected.push("{turns.size}") }
+  }
+
+  if edit turns.last() is some(last) {
+    if swaps { last.newer.standings.reverse() }
+    if finishes { last.newer.standings[0].has_finished = true }
+  }
+
+  full = comparison(turns, [:toad, :hare], if has_fixes { 0 } else { none })
+  expect turns_named_unequal(full) == expected
+  expect turns_named_unequal(brief(turns, has_fixes)) == expected
+}
