@@ -4,7 +4,7 @@
 None.
 
 ## Rules that must always hold
-1. If the two versions draw different numbers of random values in a turn, that turn is reported.
+1. Every turn in which the versions draw different numbers of random values is named, with or without `--brief`, and no other turn is named as one.
 2. Under the new rules, an effect never stacks past its limit, even by a fix.
 3. Under the new rules, when all of a runner's effects have ended, its abilities are exactly its base values. That includes a runner whom a fix leaves without effects.
 4. A match is never called the same if the versions differ after any turn. The generators' states alone aren't a difference, since no player could tell.

@@ -62,12 +62,12 @@ A match's changes of outcome are its swaps and lone finishes after its last play
 With `--brief`, before or after the file names, `check` prints one line for each replay in place of its report, and then the totals:
 
     heat: the same after 4 turns
-    semi: the outcome changes: the runners end in another order
+    semi: the outcome changes: the runners end in another order; unequal draws in turn 5
     saved: a runner differs, but the outcome holds (patched)
     edited: the outcome changes: a runner finishes in only one version (patched, but the squares first differ in turn 3)
     checked 5: same 1, outcome holds 1, outcome changes 2, unreadable 1
 
-The verdicts and the exit code are those of the full reports. A plain `(patched)` means that the replay has a fix, and that the squares agree after every turn. A file that's named twice is checked and counted twice. One that can't be read gets its message on standard error and no line, and counts as unreadable.
+The verdicts and the exit code are those of the full reports. A plain `(patched)` means that the replay has a fix, and that the squares agree after every turn. Whatever its verdict, a line ends with every turn whose draws differ, as in `; unequal draws in turns 6, 10`. A file that's named twice is checked and counted twice. One that can't be read gets its message on standard error and no line, and counts as unreadable.
 
 ## What it finds
 
@@ -137,7 +137,8 @@ These hold whatever the C core returns, in any run that doesn't crash or lose it
 - `hunt` counts each seed from `--from` to `--to` exactly once, by how that seed's sample played, and the counts of its verdicts add up to the number of seeds.
 
 **`check --brief`**
-- A replay's line has the verdict that its full report begins with. Nothing is added unless the replay has a fix, and then a plain "(patched)" is added exactly when the squares agree after every turn. The rest of that note is only tested.
+- A replay's line has the verdict that its full report begins with. A note follows only if the replay has a fix, and it's a plain "(patched)" exactly when the squares agree after every turn. The rest of that note is only tested.
+- Nothing else is added unless some turn's draws differ. Then the line ends with the number of each such turn, once and in order. The words before those numbers are only tested.
 - The exit code follows the rule above, with or without `--brief`.
 - Each file that's given is counted under exactly one of the four totals: the one for its verdict, or "unreadable" if it can't be read. They add up to the number checked, which is the number of files, and are printed last.
 

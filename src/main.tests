@@ -747,15 +747,23 @@ test "--brief prints the totals even if no replay can be read" with scenarios {
 
 // What --brief should print, worked out from the words of the full reports.
 fn shortened(reports: Str, checked: Size) -> Text {
-  var lines = List<Text>()
+  var lines = List<Text>(), unequal = List<List<Text>>()
   for line in reports.lines() {
     if not line.starts_with(" ") {
       lines.push(line)
+      unequal.push([])
+    } else if line.words().list() is ["turn", number, _, _] {
+      unequal[lines.size - 1].push(number)
     } else if line == "  Patched, and the squares agree after every turn." {
       lines[lines.size - 1] += " (patched)"
     } else if line.strip_prefix("  Patched, ") is some(rest) {
       lines[lines.size - 1] += " (patched, {rest.trim_suffix(".")})"
     }
+  }
+
+  for at, numbers in unequal {
+    if numbers.size == 1 { lines[at] += "; unequal draws in turn {numbers[0]}" }
+    if numbers.size > 1 { lines[at] += "; unequal draws in turns {numbers.join(", ")}" }
   }
 
   same = lines.count(line => line.contains("the same"))

@@ -175,16 +175,33 @@ fn patched_note(turns: [Turn]) -> Text {
   }
 }
 
+fn draws_note(turns: [Turn]) -> Text {
+  // It names each turn whose draws differ, once and in order, and no other.
+  claim (result == "") == compare.draw_alike(turns)
+  claim result == ""
+    or result.ends_with(
+      range_list(0, turns.size)
+        .filter(at => turns[at].older.draws != turns[at].newer.draws)
+        .map(at => "{at + 1}")
+        .join(", ")
+    )
+
+  numbers = compare.unequal_draws(turns).map(at => "{at + 1}")
+  if numbers.is_empty() { return "" }
+  "; unequal draws in {if numbers.size == 1 { "turn" } else { "turns" }} {numbers.join(", ")}"
+}
+
 // One line that stands in for the whole comparison.
 pub fn brief(turns: [Turn], has_fixes: Bool) -> Text {
-  // It has the full report's verdict and first line, and only adds to that if there's a fix.
+  // It has the full report's verdict and first line, and only adds to that if there's a fix or a
+  // turn whose draws differ.
   claim result.starts_with(verdict(turns))
   claim if has_fixes {
-    result == "{opening(turns)}{patched_note(turns)}\n"
+    result == "{opening(turns)}{patched_note(turns)}{draws_note(turns)}\n"
   } else {
-    result == "{opening(turns)}\n"
+    result == "{opening(turns)}{draws_note(turns)}\n"
   }
 
   note = if has_fixes { patched_note(turns) } else { "" }
-  "{opening(turns)}{note}\n"
+  "{opening(turns)}{note}{draws_note(turns)}\n"
 }

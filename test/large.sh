@@ -59,8 +59,15 @@ grep -q 'the runners end in another order' out
 differs "$PROGRAM" check patched
 grep -q 'but the outcome holds' out
 grep -q 'Patched, and the squares agree after every turn' out
-differs "$PROGRAM" check --brief largest patched
-grep -qx 'largest: the outcome changes: the runners end in another order' out
-grep -qx 'patched: .*, but the outcome holds (patched)' out
 grep -v '^fix ' patched | cmp largest -
 "$PROGRAM" patch patched | cmp patched -
+
+# Each brief line ends with all of the turns in the full report's table of draws.
+draws_note() {
+  printf '; unequal draws in turns '
+  "$PROGRAM" check "$1" | awk '$1 == "turn" { printf "%s%s", comma, $2; comma = ", " }'
+}
+
+differs "$PROGRAM" check --brief largest patched
+grep -qx "largest: the outcome changes: the runners end in another order$(draws_note largest)" out
+grep -qx "patched: .*, but the outcome holds (patched)$(draws_note patched)" out
