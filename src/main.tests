@@ -351,7 +351,8 @@ test "cut adds no swap when it's asked to keep the draws" with scenarios {
                drink  .
                .      .
 
-      # the random draws differ, but the outcome holds
+      # whole replay: the outcome changes: the runners end in another order
+      # cut match: the random draws differ, but the outcome holds
       #   The first difference is in turn 2:
       #                   old             new
       #     random draws  5               3
@@ -369,6 +370,166 @@ test "cut adds no swap when it's asked to keep the draws" with scenarios {
       #   The order after turn 3:
       #     old  toad (still running), hare (still running)
       #     new  toad (still running), hare (still running)
+
+      """
+  })
+}
+
+test "cut gives both verdicts if the replay's outcome changes, and the cut match's holds"
+    with scenarios {
+  with_tool(() => {
+    saved = run_command("sample 25").stdout
+    expect cut_of(saved, "--keep state") == """
+      seed 25
+      track .......>...........>.......................................
+      runners  goat   stoat  hare
+               drink  .      .
+               drink  .      .
+               throw  .      throw
+               .      drink  throw
+
+      # whole replay: the outcome changes: the runners end in another order
+      # cut match: a runner differs, but the outcome holds
+      #   The first difference is in turn 4:
+      #                   old             new
+      #     goat speed    29              12
+      #     goat grip     60              45
+      #     goat haste    x4 for 2 turns  none
+      #     goat fatigue  none            x1 for 2 turns
+      #     stoat square  16              15
+      #     hare square   13              14
+      #   The old core gave the goat a fourth stack of haste from a pad, though the limit is three.
+      #   The order after turn 4:
+      #     old  goat (still running), stoat (still running), hare (still running)
+      #     new  goat (still running), stoat (still running), hare (still running)
+
+      """
+  })
+}
+
+test "cut gives both verdicts if the outcome changes in another way" with scenarios {
+  with_tool(() => {
+    saved = """
+      seed 860
+      track .......>>>>>~~.~......>>......
+      runners toad goat fox
+      . . sprint
+      sprint drink drink
+      throw drink .
+      drink guard drink
+      . sprint .
+      throw drink drink
+      """
+
+    expect cut_of(saved, "--keep finish") == """
+      seed 860
+      track .......>>..>...........>......
+      runners  toad    fox
+               .       sprint
+               sprint  drink
+               throw   .
+               drink   .
+               .       .
+               .       .
+
+      # whole replay: the outcome changes: the runners end in another order
+      # cut match: the outcome changes: a runner finishes in only one version
+      #   The first difference is in turn 5:
+      #                   old             new
+      #     random draws  4               3
+      #     toad speed    28              24
+      #     toad haste    x4 for 3 turns  x3 for 1 turn
+      #   The old core gave the toad a fourth stack of haste from a pad, though the limit is three.
+      #   The number of random draws differs in:
+      #             old  new
+      #     turn 5  4    3
+      #     turn 6  2    3
+      #   The order after turn 6:
+      #     old  toad, fox (still running)
+      #     new  toad (still running), fox (still running)
+
+      """
+  })
+}
+
+test "cut gives both verdicts if they differ, even though the outcome holds" with scenarios {
+  with_tool(() => {
+    saved = """
+      seed 504
+      track ....>.....>>.~>..~..>.~.
+      runners hare badger toad
+      drink drink drink
+      sprint drink throw
+      drink drink drink
+      guard . .
+      drink drink drink
+      throw sprint drink
+      """
+
+    expect cut_of(saved, "--keep state") == """
+      seed 504
+      track ....>.....>.............
+      runners  hare   badger
+               drink  drink
+               drink  .
+
+      # whole replay: the random draws differ, but the outcome holds
+      # cut match: a runner differs, but the outcome holds
+      #   The first difference is in turn 2:
+      #                    old             new
+      #     hare speed     31              27
+      #     hare haste     x4 for 2 turns  x3 for 2 turns
+      #     badger square  9               10
+      #     badger speed   21              25
+      #     badger haste   x2 for 1 turn   x3 for 2 turns
+      #   The old core gave the hare a fourth stack of haste from a pad, though the limit is three.
+      #   The order after turn 2:
+      #     old  hare (still running), badger (still running)
+      #     new  hare (still running), badger (still running)
+
+      """
+  })
+}
+
+test "cut gives one verdict if it's the replay's too, whatever it was asked to keep"
+    with scenarios {
+  with_tool(() => {
+    saved = """
+      seed 221
+      track ..>....~>>..>.>..>
+      runners fox goat toad
+      drink drink drink
+      drink drink drink
+      drink drink .
+      throw throw throw
+      throw drink drink
+      """
+
+    expect cut_of(saved, "--keep draws") == """
+      seed 221
+      track ..............>...
+      runners  fox    goat   toad
+               drink  .      drink
+               drink  drink  .
+               drink  drink  .
+
+      # the outcome changes: the runners end in another order
+      #   The first difference is in turn 3:
+      #                   old             new
+      #     random draws  6               5
+      #     fox speed     30              26
+      #     fox haste     x4 for 3 turns  x3 for 3 turns
+      #     goat square   12              13
+      #     goat place    3               2
+      #     toad square   13              12
+      #     toad place    2               3
+      #   The old core gave the fox a fourth stack of haste from a pad, though the limit is three.
+      #   The number of random draws differs in:
+      #             old  new
+      #     turn 3  6    5
+      #   The order after turn 3:
+      #     old  fox (still running), toad (still running), goat (still running)
+      #     new  fox (still running), goat (still running), toad (still running)
 
       """
   })
