@@ -165,6 +165,15 @@ fn cut_file(file: cli.FileOrDash, keep: Symptom?) -> u8 {
     succeeds and result == 2 and io.write_stdout never called
   }
 
+  // Somebody who's only sent the cut match still learns what `check` says of the whole replay.
+  claim before io.write_stdout(out) {
+    any load(_) returned saved {
+      any playback.play(played) returned turns {
+        played == saved and report.gives_verdict(out, turns)
+      }
+    }
+  }
+
   saved = load(file) catch e { return complain(e.message) }
   if saved.has_fixes() {
     return complain("{file.text()}: can't cut a replay that has a fix")

@@ -31,6 +31,11 @@ fn verdict(turns: [Turn]) -> Str {
   headline(compare.gravest_symptom(turns))
 }
 
+// A comment in this text has the verdict of these turns, and doesn't put it down to another match.
+pub spec fn gives_verdict(text: [u8], turns: [Turn]) -> Bool {
+  text.contains("# {verdict(turns)}\n") or text.contains("# whole replay: {verdict(turns)}\n")
+}
+
 // How a report begins, whether or not it's brief.
 fn opening(turns: [Turn]) -> Text {
   if compare.first_difference(turns) is none {
