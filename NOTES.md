@@ -9,7 +9,7 @@ None.
 3. Under the new rules, when all of a runner's effects have ended, its abilities are exactly its base values. That includes a runner whom a fix leaves without effects.
 4. A match is never called the same if the versions differ after any turn. The generators' states alone aren't a difference, since no player could tell.
 5. A saved replay that has no fixes plays just as it did before, unless the old core broke rule 2 or 3 in it. The grip bug counts as breaking rule 3 from the turn in which fatigue gives back too much, even while another effect lasts.
-6. A cut match still shows the difference. Its verdict is true of the replay, it has no swap or lone finish that the replay doesn't have, and no runner meets a bug in it that it didn't meet there. It has no turn, runner, move or square that it could lose and still do all that.
+6. What `cut` prints always gives the verdict that `check` gives the whole replay. A cut match still shows the difference. Its own verdict names a difference that the replay has, it has no swap or lone finish that the replay doesn't have, and no runner meets a bug in it that it didn't meet there. It has no turn, runner, move or square that it could lose and still do all that.
 7. A replay gets the same answer whichever of the three line endings each of its lines has.
 8. `hunt` counts each seed that it's asked for exactly once.
 9. A fix draws no random value, picks nothing up and triggers nothing. The old version ignores it.

@@ -57,6 +57,11 @@ There are four kinds of difference. The verdict names the gravest, which is also
 
 A match's changes of outcome are its swaps and lone finishes after its last played turn. In a swap, a runner is ahead of another in the old version and behind it in the new. In a lone finish, a runner has finished in one version only. Whichever kind is kept, a cut match only has changes that its replay has, for the same runners and the same way round. It needn't have them all, or run to the finish.
 
+So with `--keep`, a cut match can have a milder verdict than its replay. Its comments then begin with both:
+
+    # whole replay: the outcome changes: the runners end in another order
+    # cut match: a runner differs, but the outcome holds
+
 ## Checking an archive
 
 With `--brief`, before or after the file names, `check` prints one line for each replay in place of its report, and then the totals:
@@ -150,7 +155,8 @@ These hold whatever the C core returns, in any run that doesn't crash or lose it
 
 **Cutting**
 - `cut` refuses a replay that has a fix, with the code 2.
-- The cut match was played from the start, and showed the difference that was asked for. Its verdict names a difference that the replay has, though maybe not the gravest. So with `--keep draws` or `--keep state`, it can say "the outcome holds" when the replay's outcome changes.
+- Whatever `cut` prints has a comment with the whole replay's verdict, in the words that `check` uses, alone or after "whole replay:".
+- The cut match was played from the start, and showed the difference that was asked for. Its verdict names a difference that the replay has, though maybe not the gravest.
 - Each of its swaps and lone finishes is one that the replay has.
 - Each bug that's found in it was found in the replay too, for the same runner. Its first difference is put down to a known bug exactly when the replay's is. Finding the bugs is only tested.
 - Taking away any one more turn, runner, move or square was tried, and broke one of the three rules just above. The last runner always stays, and a shorter match may still exist.
@@ -167,7 +173,7 @@ These proofs are about the matches as `cut` played them. Getting the same result
 - The numbers, wording and layout of the report below its verdict, and whether it blames a bug, the fixes or the new rules.
 - The name at the start of a report or a brief line, the number of turns after "the same", and the turn that either gives for the first unequal squares.
 - When `patch` fixes the seed, the order, place and wording of its fixes, and that patching again changes nothing.
-- Which difference `cut` keeps, that it can drop the moves after the race's end before it begins, and what it prints.
+- Which difference `cut` keeps, that it can drop the moves after the race's end before it begins, and all that it prints besides the whole replay's verdict.
 - Reading and writing replays, including their fixes, their line endings and the line numbers in errors.
 - Making samples, which verdict `hunt` counts a match under, and the table that it prints.
 - The command line, and that the program exits with its command's code, or with 2 if that command's output is lost.

@@ -188,8 +188,8 @@ fn cut_file(file: cli.FileOrDash, keep: Symptom?) -> u8 {
     "{file.text()}: nothing to cut, as there's no difference in {symptom.name}"
   )
 
-  remarks = report.comparison(playback.play(least), least.setup.lineup)
-  io.write_stdout(least.text() + "\n" + remarks.lines().map(line => "# {line}\n").join(""))
+  comments = report.cut_comments(turns, playback.play(least), least.setup.lineup)
+  io.write_stdout("{least.text()}\n{comments}")
   Exit.ok.code
 }
 

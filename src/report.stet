@@ -171,6 +171,19 @@ pub fn comparison(turns: [Turn], lineup: Lineup, first_fixed_turn: Size? = none)
     + last_line
 }
 
+// The comparison of a cut match, as comments. `whole` is how the replay played before it was cut.
+pub fn cut_comments(whole: [Turn], part: [Turn], lineup: Lineup) -> Text {
+  claim gives_verdict(result, whole)
+
+  heading = if verdict(part) == verdict(whole) {
+    "# {verdict(whole)}\n"
+  } else {
+    "# whole replay: {verdict(whole)}\n# cut match: {verdict(part)}\n"
+  }
+
+  heading + comparison(part, lineup).lines()[1..].map(line => "# {line}\n").join("")
+}
+
 fn patched_note(turns: [Turn]) -> Text {
   claim (result == " (patched)") == every turn in turns { compare.have_same_squares(turn) }
 
