@@ -1051,3 +1051,20 @@ test "--brief names the turns whose draws differ after any patched note" with sc
     }
   })
 }
+
+test "a replay's first word is found past a byte order mark, comments and spaces" with scenarios {
+  heat = short_race + ". .\n".repeat(4)
+  with_tool(() => {
+    write_file("notes", "\u{feff}# saved\r\n\r# in spring\nseeds 7\n{heat}")
+    write_file("marked", "\u{feff}# saved\r\n\r  # in spring\n  {heat}")
+    expect run_command("check --brief notes marked") == CommandResult {
+      exit_code: 2,
+      stdout: """
+        marked: the same after 4 turns
+        checked 2: same 1, outcome holds 0, outcome changes 0, unreadable 1
+
+        """,
+      stderr: "linger: notes:4: expected `seed` and a number from 0 to 4294967295\n",
+    }
+  })
+}
