@@ -1068,3 +1068,42 @@ test "a replay's first word is found past a byte order mark, comments and spaces
     }
   })
 }
+
+// Each of these stands in for `seed`, and has the position of the first byte that rules that out.
+const first_words: List<(Text, Int?)> = [
+  ("seed", none),
+  ("x", 0),
+  ("sé", 1),
+  ("s s", 1),
+  ("s#s", 1),
+  ("see", 3),
+  ("see\r", 3),
+  ("seeds", 4),
+]
+
+test "a file is read to its end unless its first 64 KB show that it's no replay" with scenarios {
+  (filler, lines_in_each) = each((" ", 0), ("#", 0), ("\n", 1), ("# seed\r", 1), ("\t#\r\n", 1))
+  start = each(5, 65_531, 65_532, 65_533, 65_534, 65_535, 65_536, 150_000)
+
+  // After a byte order mark and the filler, the first word is at `start`.
+  fillers = (start - 5) / filler.size
+  opening = "\u{feff}{filler.repeat(fillers)}" + " ".repeat((start - 5) % filler.size) + " \n"
+  line_number = fillers * lines_in_each + 2
+  (word, wrong_at) = each(first_words)
+  rest = "{matches.fourth_haste.trim_prefix("seed")}#{" ".repeat(300_000)}"
+  with_tool(() => {
+    write_file("hasty", opening + word + rest)
+    expect run_command("check hasty")
+      == if wrong_at is none {
+        CommandResult { exit_code: 1, stdout: hasty_report }
+      } else {
+        CommandResult {
+          exit_code: 2,
+          stderr: "linger: hasty:{line_number}: expected `seed` and a number from 0 to 4294967295\n",
+        }
+      }
+
+    is_read_on = Disk.read_at_yielding.calls.any(call => call.args.at > 200_000)
+    expect is_read_on == not (wrong_at is some(at) and start + at < 65_536)
+  })
+}
