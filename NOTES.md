@@ -17,6 +17,7 @@ None.
 11. Patching changes only fix lines and line endings, and patching again changes nothing.
 12. Each replay's verdict, and the exit code, are the same with `--brief` as without it.
 13. With `--brief`, each file that's given is counted under exactly one of the four totals, and they add up to the number checked.
+14. A file is refused before its end is read only if reading it all would give the same message, line number and exit code. A replay has no largest size.
 
 ## Other rules
 - The code in legacy/ stands for what shipped, so its two bugs stay. The new rules don't copy them, and each replay that this changes is reported.
@@ -32,6 +33,6 @@ None.
 - A fix that's never applied still counts as one that the replay has, so `check` calls it patched, with or without `--brief`, and `cut` refuses it. One that's applied and changes nothing still makes the report suspect the fixes.
 - `patch` can't read a replay that has a bad fix, though it would have dropped that line. It keeps a byte order mark, and any bytes in a comment that aren't UTF-8.
 - An animal can run in only one lane of a replay.
-- `check` goes on past a replay that it can't read, and then exits with 2.
+- `check` goes on past a replay that it can't read, and then exits with 2. If standard input was refused by its first 64 KB, a later `-` counts as empty.
 - `cut` drops turns and runners, turns moves into plain runs and squares into grass. It keeps the seed and the track's length, so a move may matter only for the random values that it draws. It exits with 2 if the replay doesn't show the kind of difference that it's to keep. If the replay meets several bugs, the cut match may keep any of them, and not always the first.
 - `sample` gives the same replay for a seed every time, and `hunt` plays those same replays.

@@ -82,7 +82,9 @@ The old core has two bugs, which the new rules don't copy. A boost pad gives a f
 
 A replay has a `seed` (0 to 4294967295), a `track` and its `runners`, and then a line for each turn with a move for each runner. `#` begins a comment. A line ends with a line feed, a carriage return and a line feed, or a lone carriage return, and a replay may mix them. What the program prints has line feeds.
 
-A replay that stops at the end of a line is a shorter match. `check` can't tell one from a file that lost its last lines.
+A file that was cut short but is still well formed is a shorter match, and `check` can't tell that anything was lost. That holds for a cut inside a line too, which can drop runners or shorten a fix.
+
+If a file's first 64 KB (65,536 bytes) show that its first word, comments aside, isn't `seed`, it's refused at once, whatever its size. That goes for `check`, `cut` and `patch`, and for standard input. Any other file is read whole into memory, however large it is and however long its opening comments.
 
 - **A track** has up to 250 squares: `.` grass, `>` a pad (haste), `~` a puddle (mud) and `*` clover (immunity).
 - **The runners** are any of hare, fox, stoat, goat, badger and toad. Each has its own speed, grip (the chance of dodging mud) and aim.
@@ -174,7 +176,7 @@ These proofs are about the matches as `cut` played them. Getting the same result
 - The name at the start of a report or a brief line, the number of turns after "the same", and the turn that either gives for the first unequal squares.
 - When `patch` fixes the seed, the order, place and wording of its fixes, and that patching again changes nothing.
 - Which difference `cut` keeps, that it can drop the moves after the race's end before it begins, and all that it prints besides the whole replay's verdict.
-- Reading and writing replays, including their fixes, their line endings and the line numbers in errors.
+- Reading and writing replays, including their fixes, their line endings, the line numbers in errors and which files are refused by their first 64 KB.
 - Making samples, which verdict `hunt` counts a match under, and the table that it prints.
 - The command line, and that the program exits with its command's code, or with 2 if that command's output is lost.
 

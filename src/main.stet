@@ -57,16 +57,37 @@ table exit_for(finding: Finding) -> Exit {
 
 type Unreadable { message: Text }
 
-fn read_source(file: cli.FileOrDash) -> List<u8> {
-  io.reader_or_stdin(file.path()).read_all() catch e { fail Unreadable { message: "{e}" } }
-}
-
 fn problem_text(file: cli.FileOrDash, invalid: replay.Invalid) -> Text {
   "{file.text()}:{invalid.line_number}: {invalid.problem.message}"
 }
 
-fn load(file: cli.FileOrDash) -> Replay {
-  source = read_source(file)
+// A file is refused without being read to its end if this much of it shows that it's no replay.
+const opening_bytes = 64 * 1024
+
+// Reads a command's files. If standard input is refused partway and then named again, it counts as
+// used up, so that the rest of it can't pass for a replay.
+type Inputs { has_left_stdin: Bool = false }
+
+fn Inputs.read_source(edit self, file: cli.FileOrDash) -> List<u8> {
+  is_stdin = file.path() is none
+  if is_stdin and @has_left_stdin { return [] }
+
+  {
+    var input = io.reader_or_stdin(file.path())
+    if input.fill(opening_bytes) >= opening_bytes
+        and replay.problem_in_opening(input.buffered()[..opening_bytes]) is some(invalid) {
+      if is_stdin { @has_left_stdin = true }
+      fail Unreadable { message: problem_text(file, invalid) }
+    }
+
+    input.read_all()
+  } catch io.Error(e) {
+    fail Unreadable { message: "{e}" }
+  }
+}
+
+fn Inputs.load(edit self, file: cli.FileOrDash) -> Replay {
+  source = @read_source(file)
   replay.parse(source) catch e { fail Unreadable { message: problem_text(file, e) } }
 }
 
@@ -74,17 +95,17 @@ fn complain(message: Str) -> u8 {
   io.report(Exit.trouble.code, "linger: {system.unquoted_line(message)}")
 }
 
-fn check_file(file: cli.FileOrDash, is_brief: Bool) -> Finding {
+fn check_file(edit inputs: Inputs, file: cli.FileOrDash, is_brief: Bool) -> Finding {
   // It plays the replay that it read, and the report and the exit code are both about those turns.
   claim before playback.play(played) {
-    any load(_) returned saved { saved == played }
+    any Inputs.load(_, _) returned saved { saved == played }
   }
 
-  claim if succeeds and load failed _ {
+  claim if succeeds and Inputs.load failed _ {
     result == :unreadable and exit_for(result).code == 2 and io.write_stdout never called
   }
 
-  claim if succeeds and load never failed {
+  claim if succeeds and Inputs.load never failed {
     any playback.play(played) returned turns {
       exit_for(result).code == (if compare.always_agree(turns) { 0 } else { 1 })
         and result == totals.finding_for(turns)
@@ -104,7 +125,7 @@ fn check_file(file: cli.FileOrDash, is_brief: Bool) -> Finding {
     }
   }
 
-  saved = load(file) catch e {
+  saved = inputs.load(file) catch e {
     _ = complain(e.message)
     return :unreadable
   }
@@ -124,14 +145,14 @@ fn check_file(file: cli.FileOrDash, is_brief: Bool) -> Finding {
 // A replay that can't be read doesn't stop the others from being checked.
 fn check_files(files: Files, is_brief: Bool) -> u8 {
   // Every file is checked, and none is hidden behind a better one's exit code.
-  claim before check_file(file, brief) {
+  claim before check_file(_, file, brief) {
     files.get(check_file.calls.size) == file and brief == is_brief
   }
 
   claim if succeeds {
     check_file.calls.size == files.size
-      and (every check_file(_, _) returned finding { exit_for(finding).code <= result })
-      and any check_file(_, _) returned finding { exit_for(finding).code == result }
+      and (every check_file(_, _, _) returned finding { exit_for(finding).code <= result })
+      and any check_file(_, _, _) returned finding { exit_for(finding).code == result }
   }
 
   // The totals count each file once, by what was found in it. They come last, and only if brief.
@@ -145,13 +166,13 @@ fn check_files(files: Files, is_brief: Bool) -> u8 {
     any totals.line(_) returned text { last io.write_stdout(out) returned _ and out == text.bytes }
   }
 
-  var findings = List<Finding>(), code = Exit.ok.code
+  var inputs = Inputs {}, findings = List<Finding>(), code = Exit.ok.code
   for file in files {
     invariant findings.is_empty()
-      or any check_file(_, _) returned found { exit_for(found).code == code }
+      or any check_file(_, _, _) returned found { exit_for(found).code == code }
     invariant not findings.is_empty() or code == 0
 
-    finding = check_file(file, is_brief)
+    finding = check_file(edit inputs, file, is_brief)
     findings.push(finding)
     code = max(code, exit_for(finding).code)
   }
@@ -161,20 +182,21 @@ fn check_files(files: Files, is_brief: Bool) -> u8 {
 }
 
 fn cut_file(file: cli.FileOrDash, keep: Symptom?) -> u8 {
-  claim if any load(_) returned saved { saved.has_fixes() } {
+  claim if any Inputs.load(_, _) returned saved { saved.has_fixes() } {
     succeeds and result == 2 and io.write_stdout never called
   }
 
   // Somebody who's only sent the cut match still learns what `check` says of the whole replay.
   claim before io.write_stdout(out) {
-    any load(_) returned saved {
+    any Inputs.load(_, _) returned saved {
       any playback.play(played) returned turns {
         played == saved and report.gives_verdict(out, turns)
       }
     }
   }
 
-  saved = load(file) catch e { return complain(e.message) }
+  var inputs = Inputs {}
+  saved = inputs.load(file) catch e { return complain(e.message) }
   if saved.has_fixes() {
     return complain("{file.text()}: can't cut a replay that has a fix")
   }
@@ -195,14 +217,15 @@ fn cut_file(file: cli.FileOrDash, keep: Symptom?) -> u8 {
 
 fn patch_file(file: cli.FileOrDash) -> u8 {
   claim if succeeds {
-    if read_source failed _ or replay.parse failed _ {
+    if Inputs.read_source failed _ or replay.parse failed _ {
       result == 2 and io.write_stdout never called
     } else {
       result == 0 and io.printed() is some(out) and patch.was_played_as_one_race(out)
     }
   }
 
-  source = read_source(file) catch e { return complain(e.message) }
+  var inputs = Inputs {}
+  source = inputs.read_source(file) catch e { return complain(e.message) }
   patched = patch.with_needed_fixes(source) catch e { return complain(problem_text(file, e)) }
   io.write_stdout(patched)
   Exit.ok.code

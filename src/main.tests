@@ -1107,3 +1107,15 @@ test "a file is read to its end unless its first 64 KB show that it's no replay"
     expect is_read_on == not (wrong_at is some(at) and start + at < 65_536)
   })
 }
+
+test "the rest of a refused standard input can't pass for a second replay" with scenarios {
+  with_tool(() => {
+    stray = "\nx{" ".repeat(300_000)}{matches.fourth_haste}"
+    message = "expected `seed` and a number from 0 to 4294967295"
+    expect run_command("check - calm -", input: stray) == CommandResult {
+      exit_code: 2,
+      stdout: "calm: the same after 2 turns\n",
+      stderr: "linger: -:2: {message}\nlinger: -:1: {message}\n",
+    }
+  })
+}

@@ -163,6 +163,19 @@ pub fn parse(source: [u8]) -> Replay {
   reader.read_replay() catch problem { fail Invalid { line_number: reader.line_number, problem } }
 }
 
+// What `parse` fails with for every source that begins like this, if its first word can't be
+// `seed`. The opening has to go past any byte order mark.
+pub fn problem_in_opening(opening: [u8]) -> Invalid? {
+  text = with_line_feeds(opening).utf8_lossy()
+  var reader = Reader { lines: text.lines() }
+  [word, ..] = reader.next_words() else return none
+  may_go_on = reader.line_number == reader.lines.size
+    and reader.lines[reader.line_number - 1].trim_start() == word
+    and not text.ends_with("\n")
+  if word == "seed" or (may_go_on and "seed".starts_with(word)) { return none }
+  Invalid { line_number: reader.line_number, problem: :no_seed }
+}
+
 pub fn Replay.text(self) -> Text {
   require not @has_fixes()
 
