@@ -1,4 +1,6 @@
-import ./game { Move }
+import random
+import ./core { Race }
+import ./game { Animal, Move }
 import ./matches { Pattern }
 import ./old_bugs
 import ./replay as replays
@@ -105,4 +107,26 @@ test "a mistake in the new rules isn't cut away in favor of a known bug that com
   expect mistaken.causes == Causes { bugs: [(:hare, :fourth_haste)], is_unexplained: true }
   expect is_faithful(mistaken, mistaken, :state) and is_faithful(known, known, :state)
   expect not is_faithful(known, mistaken, :state)
+}
+
+// Six runners who mostly throw, so that the race is long and most of its moves matter.
+fn muddy_match(seed: u32) -> Replay {
+  var rng = random.new(seed)
+  squares: List<Square> = [:grass, :grass, :pad, :puddle]
+  moves: List<Move> = [:run, :sprint, :drink, :drink, :throw, :throw, :throw, :throw]
+  track = List.filled_by(40, _ => squares[rng.below(squares.size)])
+  turns = List.filled_by(12, _ => List.filled_by(6, _ => moves[rng.below(moves.size)]))
+  Replay { setup: Setup { seed, track, lineup: copy Animal.all[..] }, turns }
+}
+
+// The turns, runners, moves and squares that a cut could take.
+fn things_in(replay: Replay) -> Size { neighbors(replay).size }
+
+// Each Race is played through about twenty calls into the sandbox for every turn.
+test "a match is only played call by call if it's kept, or is a cut of the one that's left" {
+  set_time_limit(120s)
+  whole = muddy_match(u32(each(1..=3)))
+  least = keeping(whole, each(Symptom.all)) else return
+  most_kept = 3 + things_in(whole) - things_in(least)
+  expect Race.start.calls.size <= most_kept + cuts_to_try(least).size
 }
