@@ -18,6 +18,7 @@ None.
 12. Each replay's verdict, and the exit code, are the same with `--brief` as without it.
 13. With `--brief`, each file that's given is counted under exactly one of the four totals, and they add up to the number checked.
 14. A file is refused before its end is read only if reading it all would give the same message, line number and exit code. A replay has no largest size.
+15. Skipping cuts for speed never changes the match that a replay is cut to, and the old core stays in its sandbox.
 
 ## Other rules
 - The code in legacy/ stands for what shipped, so its two bugs stay. The new rules don't copy them, and each replay that this changes is reported.

@@ -62,6 +62,8 @@ So with `--keep`, a cut match can have a milder verdict than its replay. Its com
     # whole replay: the outcome changes: the runners end in another order
     # cut match: a runner differs, but the outcome holds
 
+`cut` takes a fraction of a second on a sample. A full-size race in which most moves matter takes about 10 seconds on an idle machine with four cores, as test/muddy.replay does, with six runners who mostly throw for 98 turns. The time goes on calls into the core's sandbox. Most cuts are ruled out in batches that share those calls, but the last match's cuts are all played again one at a time, because the proofs rest on that.
+
 ## Checking an archive
 
 With `--brief`, before or after the file names, `check` prints one line for each replay in place of its report, and then the totals:
@@ -175,6 +177,7 @@ These proofs are about the matches as `cut` played them. Getting the same result
 - The numbers, wording and layout of the report below its verdict, and whether it blames a bug, the fixes or the new rules.
 - The name at the start of a report or a brief line, the number of turns after "the same", and the turn that either gives for the first unequal squares.
 - When `patch` fixes the seed, the order, place and wording of its fixes, and that patching again changes nothing.
+- That the cuts which are ruled out in batches would have been refused, so that skipping them leads to the same cut match. What's proved of a cut holds even if they're skipped wrongly.
 - Which difference `cut` keeps, that it can drop the moves after the race's end before it begins, and all that it prints besides the whole replay's verdict.
 - Reading and writing replays, including their fixes, their line endings, the line numbers in errors and which files are refused by their first 64 KB.
 - Making samples, which verdict `hunt` counts a match under, and the table that it prints.

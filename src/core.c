@@ -6,7 +6,12 @@
 #include "stet.h"
 
 struct Race { struct race race; };
+struct Races { size_t count; struct race each[]; };
 struct OldGame { struct game game; };
+
+// Makes a list of zeroed items for a result. That's much quicker than pushing them one by one.
+#define make_list(list, count) \
+  ((list).size = (count), (list).data = stet_allocate((count) * sizeof *(list).data))
 
 static void *allocate(size_t size) {
   void *memory = malloc(size);
@@ -27,12 +32,13 @@ static void start_race(struct race *race, Setup setup) {
 
 static Progress progress_of(const struct race *race) {
   Progress progress = {.seed = race->seed, .draws = race->draws};
+  make_list(progress.standings, race->lanes);
   for (int lane = 0; lane < race->lanes; lane++) {
-    stet_push(&progress.standings, (Standing){
+    progress.standings.data[lane] = (Standing){
       .position = race->pos[lane],
       .place = race_place(race, lane),
       .has_finished = race_finished(race, lane),
-    });
+    };
   }
   return progress;
 }
@@ -49,10 +55,13 @@ static void core_free_Race(Race *self) { free(self); }
 
 static int64_t core_Race_draw(Race *self) { return race_rand(&self->race); }
 
-static PickupOrNone core_Race_act(Race *self, int64_t lane, Move move, uint16_t aim) {
-  struct pickup pickup = race_act(&self->race, lane, move, aim);
+static PickupOrNone pickup_of(struct pickup pickup) {
   if (pickup.lane == NOBODY) return (PickupOrNone){.is_some = false};
   return (PickupOrNone){.is_some = true, .value = {.lane = pickup.lane, .effect = pickup.fx}};
+}
+
+static PickupOrNone core_Race_act(Race *self, int64_t lane, Move move, uint16_t aim) {
+  return pickup_of(race_act(&self->race, lane, move, aim));
 }
 
 static EffectOrNone core_Race_step(Race *self, int64_t lane, Move move, uint16_t speed) {
@@ -69,6 +78,54 @@ static void core_Race_set_seed(Race *self, uint32_t seed) { self->race.seed = se
 
 static void core_Race_set_position(Race *self, int64_t lane, int64_t position) {
   self->race.pos[lane] = position;
+}
+
+static Races *core_Races_start(SetupList setups) {
+  Races *self = allocate(sizeof *self + setups.size * sizeof *self->each);
+  self->count = setups.size;
+  for (size_t at = 0; at < setups.size; at++) start_race(&self->each[at], setups.data[at]);
+  return self;
+}
+
+static void core_free_Races(Races *self) { free(self); }
+
+static struct race *caught_up(Races *self, Order order) {
+  if ((size_t)order.race >= self->count) abort();
+  struct race *race = &self->each[order.race];
+  while (race->draws < order.draws) race_rand(race);
+  return race;
+}
+
+static OutcomeList core_Races_act(Races *self, int64_t lane, OrderList orders) {
+  OutcomeList outcomes;
+  make_list(outcomes, orders.size);
+  for (size_t at = 0; at < orders.size; at++) {
+    Order order = orders.data[at];
+    struct race *race = caught_up(self, order);
+    struct pickup pickup = race_act(race, lane, order.move, order.ability);
+    outcomes.data[at] = (Outcome){.draws = race->draws, .pickup = pickup_of(pickup)};
+  }
+  return outcomes;
+}
+
+static OutcomeList core_Races_step(Races *self, int64_t lane, OrderList orders) {
+  OutcomeList outcomes;
+  make_list(outcomes, orders.size);
+  for (size_t at = 0; at < orders.size; at++) {
+    Order order = orders.data[at];
+    struct race *race = caught_up(self, order);
+    int effect = race_step(race, lane, order.move, order.ability);
+    struct pickup pickup = {effect == FX_NONE ? NOBODY : lane, effect};
+    outcomes.data[at] = (Outcome){.draws = race->draws, .pickup = pickup_of(pickup)};
+  }
+  return outcomes;
+}
+
+static StandingListList core_Races_standings(Races *self) {
+  StandingListList all;
+  make_list(all, self->count);
+  for (size_t at = 0; at < self->count; at++) all.data[at] = progress_of(&self->each[at]).standings;
+  return all;
 }
 
 static OldGame *core_OldGame_start(Setup setup) {
@@ -91,13 +148,24 @@ static void core_OldGame_play(OldGame *self, MoveList moves) {
 
 static Snapshot core_OldGame_snapshot(OldGame *self) {
   Snapshot snapshot = {.progress = progress_of(&self->game.race)};
+  make_list(snapshot.conditions, self->game.race.lanes);
   for (int lane = 0; lane < self->game.race.lanes; lane++) {
     const struct runner *runner = &self->game.runners[lane];
     Condition condition = {.abilities = abilities_of(runner->st)};
     for (int effect = 0; effect < FX_COUNT; effect++) {
       condition.statuses.data[effect] = (Status){.stacks = runner->n[effect], .turns_left = runner->t[effect]};
     }
-    stet_push(&snapshot.conditions, condition);
+    snapshot.conditions.data[lane] = condition;
   }
   return snapshot;
+}
+
+static SnapshotList core_OldGame_play_all(OldGame *self, MoveListList turns) {
+  SnapshotList snapshots;
+  make_list(snapshots, turns.size);
+  for (size_t at = 0; at < turns.size; at++) {
+    core_OldGame_play(self, turns.data[at]);
+    snapshots.data[at] = core_OldGame_snapshot(self);
+  }
+  return snapshots;
 }

@@ -9,6 +9,9 @@ pub foreign type Race
 // The whole game as it shipped: a race of its own, and the effect rules that are being replaced.
 pub foreign type OldGame
 
+// Several races, which one call can move on together.
+pub foreign type Races
+
 pub data Pickup { lane: Lane, effect: Effect }
 pub data Standing { position: Size, place: Size, has_finished: Bool }
 
@@ -18,6 +21,11 @@ pub data Progress { seed: u32, draws: Size, standings: List<Standing> }
 
 // One version of the game between two turns. `conditions` is in the order of lanes.
 pub data Snapshot { progress: Progress, conditions: List<Condition> }
+
+// Half a turn for a runner in one of several races. That race's generator first catches up to
+// `draws`, which also counts the values that the effect rules have used.
+pub data Order { race: Size, draws: Size, move: Move, ability: u16 }
+pub data Outcome { draws: Size, pickup: Pickup? }
 
 pub port Core {
   base_abilities(animal: Animal) readonly -> Abilities
@@ -41,6 +49,14 @@ pub port Core {
   Race.set_position(edit self, lane: Lane, position: Position)
 }
 
+// These do as Race's do, to each race or order in turn. An order's ability is its aim or speed.
+pub port ManyRaces {
+  Races.start(setups: [Setup]) -> Races
+  Races.act(edit self, lane: Lane, orders: [Order]) -> List<Outcome>
+  Races.step(edit self, lane: Lane, orders: [Order]) -> List<Outcome>
+  Races.standings(self) readonly -> List<List<Standing>>
+}
+
 pub port OldRules {
   OldGame.start(setup: Setup) -> OldGame
 
@@ -48,4 +64,7 @@ pub port OldRules {
   OldGame.play(edit self, moves: [Move])
 
   OldGame.snapshot(self) readonly -> Snapshot
+
+  // Plays each of these turns, and takes a snapshot after each.
+  OldGame.play_all(edit self, turns: [List<Move>]) -> List<Snapshot>
 }

@@ -4,9 +4,10 @@
 // So it's only kept if the match, played again from the start, still stands for the whole one.
 
 import ./compare { Change, Symptom, has_change, has_symptom, is_gravest }
-import ./game { Setup, Square }
+import ./game { Lineup, Setup, Square }
+import ./lockstep { Lockstep, Match }
 import ./old_bugs { Causes }
-import ./playback { Turn }
+import ./playback { Frame, Turn }
 import ./replay { Replay }
 
 type Cut =
@@ -176,7 +177,14 @@ spec fn was_refused(replay: Replay, cut: Cut) -> Bool {
 
 // Cuts until no one turn, runner, move or square can go. Every cut takes something away, so it
 // ends. Returns none if the whole replay doesn't show what's asked for.
-fn smallest(replay: Replay, still_shows: fn(Replay) -> Bool) -> Replay? {
+//
+// `count_hopeless` is a quick way to skip the cuts at the front of a list that would be refused.
+// The claims don't trust it: once a pass that skips has cut nothing, every cut is asked about.
+fn smallest(
+  replay: Replay,
+  still_shows: fn(Replay) -> Bool,
+  count_hopeless: fn(Replay, [Cut]) -> Size,
+) -> Replay? {
   claim if result is none { ask.calls.size == 1 and ask(replay) returned false }
   claim if result is some(least) {
     was_accepted(least) and every cut: Cut {
@@ -192,22 +200,30 @@ fn smallest(replay: Replay, still_shows: fn(Replay) -> Bool) -> Replay? {
   }
 
   if not ask(replay, still_shows) { return none }
-  var best = replay
+  var best = replay, may_skip = true
   loop {
     // This stands in for `claim terminates`, which can't be made of a function that calls C.
-    decreases (rows_and_lanes(best), special_squares(best) + special_moves(best))
+    decreases (
+      rows_and_lanes(best),
+      special_squares(best) + special_moves(best),
+      if may_skip { 1 } else { 0 },
+    )
     invariant was_accepted(best)
 
-    var has_cut = false
+    var has_cut = false, skip_to = 0
     spec start = best
     cuts = cuts_to_try(best)
     for at, cut in cuts {
       invariant was_accepted(best)
-      invariant if has_cut { is_smaller(best, start) }
-      invariant has_cut
-        or (best == start and every done in cuts[..at] {
-          if takes_one_thing(start, done) { was_refused(start, done) }
-        })
+      invariant if has_cut { is_smaller(best, start) } else { best == start }
+      invariant has_cut or may_skip or every done in cuts[..at] {
+        if takes_one_thing(start, done) { was_refused(start, done) }
+      }
+
+      if may_skip {
+        if at == 0 or at > skip_to { skip_to = at + count_hopeless(best, cuts[at..]) }
+        if at < skip_to { continue }
+      }
 
       if after_cut(best, cut) is some(smaller) and ask(smaller, still_shows) {
         best = smaller
@@ -215,7 +231,9 @@ fn smallest(replay: Replay, still_shows: fn(Replay) -> Bool) -> Replay? {
       }
     }
 
-    if not has_cut { return best }
+    if has_cut { continue }
+    if not may_skip { return best }
+    may_skip = false
   }
 }
 
@@ -232,7 +250,10 @@ fn try_out(replay: Replay) -> Trial {
     result.changes.has(change) == has_change(result.turns, replay.setup.lineup, change)
   }
 
-  turns = playback.play(replay)
+  trial_of(replay, playback.play(replay))
+}
+
+fn trial_of(replay: Replay, take turns: List<Turn>) -> Trial {
   causes = old_bugs.causes(turns, replay.setup.lineup)
   Trial { turns, causes, changes: compare.changes_of_outcome(turns, replay.setup.lineup) }
 }
@@ -259,6 +280,52 @@ fn is_faithful(part: Trial, whole: Trial, symptom: Symptom) -> Bool {
     and part.changes.all(change => whole.changes.has(change))
     and part.causes.bugs.all(bug => whole.causes.bugs.has(bug))
     and part.causes.is_unexplained == whole.causes.is_unexplained
+}
+
+// False if the old version alone shows that a match can't stand for the whole one: it meets a bug
+// that the whole doesn't, or has no bug to explain a difference with.
+fn may_be_faithful(old_frames: [Frame], lineup: Lineup, whole: Causes) -> Bool {
+  // A turn past the old race's end is only played if the versions have already differed.
+  end = old_frames.find_where(frame => frame.is_over()) else old_frames.size
+  bugs = old_bugs.met_in(old_frames.first_items(end + 1), lineup)
+  bugs.all(bug => whole.bugs.has(bug)) and (whole.is_unexplained or not bugs.is_empty())
+}
+
+// All that's played past the first faithful match is wasted, so a batch starts small and doubles.
+const first_batch = 4
+const largest_batch = 64
+
+// How many of the cuts come before the first that leaves a faithful match. It plays them in
+// batches.
+fn count_hopeless(
+  edit lockstep: Lockstep,
+  replay: Replay,
+  cuts: [Cut],
+  whole: Trial,
+  symptom: Symptom,
+) -> Size {
+  var from = 0, batch_size = first_batch
+  while from < cuts.size {
+    to = min(from + batch_size, cuts.size)
+    var positions = List<Size>(), batch = List<Match>()
+    for at in from..to {
+      part = Match(after_cut(replay, cuts[at]) else continue)
+      if may_be_faithful(part.old_frames, part.replay.setup.lineup, whole.causes) {
+        positions.push(at)
+        batch.push(part)
+      }
+    }
+
+    lockstep.play(edit batch)
+    for at, part in take batch {
+      if is_faithful(trial_of(part.replay, part.turns), whole, symptom) { return positions[at] }
+    }
+
+    from = to
+    batch_size = min(batch_size * 2, largest_batch)
+  }
+
+  cuts.size
 }
 
 // Returns none if the replay doesn't have the symptom.
@@ -305,8 +372,12 @@ pub fn keeping(replay: Replay, symptom: Symptom) -> Replay? {
 
   whole = try_out(replay)
   if not compare.shows(whole.turns, symptom) { return none }
-  found = smallest(replay, smaller => is_faithful(try_out(smaller), whole, symptom))
-    else panic("a match plays the same way every time")
+  var lockstep = Lockstep(replay.setup)
+  found = smallest(
+    replay,
+    smaller => is_faithful(try_out(smaller), whole, symptom),
+    (best, cuts) => count_hopeless(edit lockstep, best, cuts, whole, symptom),
+  ) else panic("a match plays the same way every time")
 
   prove every ask(tried, _) returned answer {
     any try_out(played) returned part {

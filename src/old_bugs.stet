@@ -39,18 +39,24 @@ pub fn is_unexplained(turns: [Turn], lineup: Lineup) -> Bool {
   compare.first_difference(turns) is some(at) and seen_in(turns[at].older, lineup).is_empty()
 }
 
-// `bugs` has those of every turn, since a later bug may be the one that changes the outcome.
-pub data Causes { bugs: List<(Animal, Bug)>, is_unexplained: Bool }
-
-pub fn causes(turns: [Turn], lineup: Lineup) -> Causes {
+// Each bug that shows in any of the old version's frames.
+pub fn met_in(frames: [Frame], lineup: Lineup) -> List<(Animal, Bug)> {
   var bugs = List<(Animal, Bug)>()
   for lane, animal in lineup {
     base = Core.base_abilities(animal)
     for bug in Bug.all {
-      is_met = turns.any(turn => bug.shows_in(turn.older.conditions[lane], base))
+      is_met = frames.any(frame => bug.shows_in(frame.conditions[lane], base))
       if is_met { bugs.push((animal, bug)) }
     }
   }
 
+  bugs
+}
+
+// `bugs` has those of every turn, since a later bug may be the one that changes the outcome.
+pub data Causes { bugs: List<(Animal, Bug)>, is_unexplained: Bool }
+
+pub fn causes(turns: [Turn], lineup: Lineup) -> Causes {
+  bugs = met_in(turns.map(turn => turn.older), lineup)
   Causes { bugs, is_unexplained: is_unexplained(turns, lineup) }
 }

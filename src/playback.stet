@@ -11,7 +11,7 @@ pub data Frame { draws: Size, standings: List<Standing>, conditions: List<Condit
 
 pub data Turn { older: Frame, newer: Frame }
 
-fn frame_after(snapshot: Snapshot, earlier_draws: Size) -> Frame {
+fn frame_after(take snapshot: Snapshot, earlier_draws: Size) -> Frame {
   Frame {
     draws: snapshot.progress.draws - earlier_draws,
     standings: snapshot.progress.standings,
@@ -112,4 +112,17 @@ pub fn play(replay: Replay) -> List<Turn> {
   }
 
   turns
+}
+
+// The old version alone, after each of the replay's turns, even those past the end of its race.
+// They're all played in one call, which is much quicker.
+pub fn play_old(replay: Replay) -> List<Frame> {
+  var old_game = OldGame.start(replay.setup), frames = List<Frame>(), draws = 0
+  for snapshot in take old_game.play_all(replay.turns) {
+    frame = frame_after(snapshot, draws)
+    draws += frame.draws
+    frames.push(frame)
+  }
+
+  frames
 }
