@@ -147,7 +147,7 @@ These hold whatever the C core returns, in any run that doesn't crash or lose it
 
 **`check --brief`**
 - A replay's line has the verdict that its full report begins with. A note follows only if the replay has a fix, and it's a plain "(patched)" exactly when the squares agree after every turn. The rest of that note is only tested.
-- Nothing else is added unless some turn's draws differ. Then the line ends with the number of each such turn, once and in order. The words before those numbers are only tested.
+- Nothing else is added unless some turn's draws differ. Then the line ends with the number of each such turn, once and in order, and names no other as one. The choice of "turn" or "turns" is only tested.
 - The exit code follows the rule above, with or without `--brief`.
 - Each file that's given is counted under exactly one of the four totals: the one for its verdict, or "unreadable" if it can't be read. They add up to the number checked, which is the number of files, and are printed last.
 

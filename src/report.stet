@@ -196,13 +196,13 @@ fn patched_note(turns: [Turn]) -> Text {
 fn draws_note(turns: [Turn]) -> Text {
   // It names each turn whose draws differ, once and in order, and no other.
   claim (result == "") == compare.draw_alike(turns)
+  spec named = range_list(0, turns.size)
+    .filter(at => turns[at].older.draws != turns[at].newer.draws)
+    .map(at => "{at + 1}")
+    .join(", ")
   claim result == ""
-    or result.ends_with(
-      range_list(0, turns.size)
-        .filter(at => turns[at].older.draws != turns[at].newer.draws)
-        .map(at => "{at + 1}")
-        .join(", ")
-    )
+    or result == "; unequal draws in turn {named}"
+    or result == "; unequal draws in turns {named}"
 
   numbers = compare.unequal_draws(turns).map(at => "{at + 1}")
   if numbers.is_empty() { return "" }
