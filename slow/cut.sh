@@ -1,9 +1,10 @@
 #!/bin/sh
-# Times the built program, $PROGRAM, on the three slowest cuts in REVIEWS.md, with six runners who
-# mostly throw on 250 squares. Each gets twice README.md's time, so run it on an idle machine.
+# Times the built program, $PROGRAM, on three races of six runners who mostly throw on 250 squares.
+# Each is the slowest to cut of 1,000 seeds, for its mix of squares and moves. Each gets twice
+# README.md's time, so run it on an idle machine.
 set -eu
 
-# Takes the review's seed, squares and moves, and the checksum of the cut match with its comments.
+# Takes a seed with the weights of the squares and the moves, and the checksum of what `cut` prints.
 cuts_in_time() {
   python3 -c "import random
 seed, squares, moves = $1

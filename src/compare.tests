@@ -107,7 +107,7 @@ test "the versions agree through long matches, until a pad gives a fourth stack"
   })
 }
 
-// Rule 5 in NOTES.md says when the grip bug begins to count.
+// The grip bug counts from the turn in which fatigue gives back too much.
 test "drifting grip is reported at once, though another effect has yet to end" {
   turns = play("seed 14\ntrack {".".repeat(60)}\nrunners hare\nsprint\nsprint\nguard")
   expect first_difference(turns) == 2 and turns.size == 3
