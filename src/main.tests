@@ -1,18 +1,17 @@
 // These tests run the real main on a simulated machine.
 import server/scenarios { CommandResult, run_command, write_file }
+import ./archive { short_race, without_fixes }
 import ./matches
 
 fn with_tool(scene: fn()) {
   scenarios.run(main, autostart: false, () => {
-    write_file("calm", "seed 1\ntrack ....~.....\nrunners hare fox\n. drink\nthrow .\n")
-    write_file("hasty", matches.fourth_haste)
-    write_file("broken", "seed 1\ntrack ...\nrunners hare\njump\n")
+    for (name, saved) in archive.files { write_file(name, saved) }
     scene()
   })
 }
 
-const hasty_report = """
-  hasty: the random draws differ, but the outcome holds
+const fourth_haste_report = """
+  fourth_haste: the random draws differ, but the outcome holds
     The first difference is in turn 2:
                     old             new
       random draws  3               2
@@ -30,21 +29,25 @@ const hasty_report = """
 
 test "check says when a replay is the same, and reports when it isn't" with scenarios {
   with_tool(() => {
-    expect run_command("check calm") == CommandResult { stdout: "calm: the same after 2 turns\n" }
-    expect run_command("check hasty calm")
-      == CommandResult { exit_code: 1, stdout: "{hasty_report}calm: the same after 2 turns\n" }
+    expect run_command("check agreeing")
+      == CommandResult { stdout: "agreeing: the same after 2 turns\n" }
+    expect run_command("check fourth_haste agreeing") == CommandResult {
+      exit_code: 1,
+      stdout: "{fourth_haste_report}agreeing: the same after 2 turns\n",
+    }
+
     expect run_command("check -", input: matches.fourth_haste).exit_code == 1
   })
 }
 
 test "check goes on past a replay that it can't read, and exits with 2" with scenarios {
   with_tool(() => {
-    expect run_command("check missing broken hasty") == CommandResult {
+    expect run_command("check missing bad_move fourth_haste") == CommandResult {
       exit_code: 2,
-      stdout: hasty_report,
+      stdout: fourth_haste_report,
       stderr: """
         linger: "missing": no such file or folder
-        linger: broken:4: a move is one of . sprint drink throw guard
+        linger: bad_move:4: a move is one of . sprint drink throw guard
 
         """,
     }
@@ -409,19 +412,7 @@ test "cut gives both verdicts if the replay's outcome changes, and the cut match
 
 test "cut gives both verdicts if the outcome changes in another way" with scenarios {
   with_tool(() => {
-    saved = """
-      seed 860
-      track .......>>>>>~~.~......>>......
-      runners toad goat fox
-      . . sprint
-      sprint drink drink
-      throw drink .
-      drink guard drink
-      . sprint .
-      throw drink drink
-      """
-
-    expect cut_of(saved, "--keep finish") == """
+    expect cut_of(archive.text_of("swap_and_finish"), "--keep finish") == """
       seed 860
       track .......>>..>...........>......
       runners  toad    fox
@@ -547,15 +538,15 @@ test "check and cut find a difference that only comes late in a long replay" wit
 
 test "cut refuses a replay that doesn't show the difference" with scenarios {
   with_tool(() => {
-    expect run_command("cut calm") == CommandResult {
+    expect run_command("cut agreeing") == CommandResult {
       exit_code: 2,
-      stderr: "linger: calm: nothing to cut, as there's no difference in state\n",
+      stderr: "linger: agreeing: nothing to cut, as there's no difference in state\n",
     }
 
-    expect run_command("cut hasty --keep order").exit_code == 2
-    expect run_command("cut broken") == CommandResult {
+    expect run_command("cut fourth_haste --keep order").exit_code == 2
+    expect run_command("cut bad_move") == CommandResult {
       exit_code: 2,
-      stderr: "linger: broken:4: a move is one of . sprint drink throw guard\n",
+      stderr: "linger: bad_move:4: a move is one of . sprint drink throw guard\n",
     }
   })
 }
@@ -576,20 +567,17 @@ test "hunt gives a seed the verdict that check gives its sample" with scenarios 
   })
 }
 
-const short_race = "seed 7\ntrack ......~.....\nrunners fox goat\n"
-
 test "a bad fix is an error, with its line number" with scenarios {
   with_tool(() => {
-    write_file("bad", short_race + ". .\nfix fox 4 haste 4 2\n")
-    expect run_command("check bad") == CommandResult {
+    expect run_command("check fix_past_limit") == CommandResult {
       exit_code: 2,
-      stderr: "linger: bad:5: an effect's stacks are from 1 to its limit\n",
+      stderr: "linger: fix_past_limit:5: an effect's stacks are from 1 to its limit\n",
     }
   })
 }
 
 test "cut refuses a replay that has a fix, even after a turn that isn't played" with scenarios {
-  saved = each(matches.patched_final, "{matches.fourth_haste}{".\n".repeat(30)}fix seed 1\n")
+  saved = each(matches.patched_haste, "{matches.fourth_haste}{".\n".repeat(30)}fix seed 1\n")
   with_tool(() => {
     expect run_command("cut -", input: saved)
       == CommandResult { exit_code: 2, stderr: "linger: -: can't cut a replay that has a fix\n" }
@@ -598,12 +586,10 @@ test "cut refuses a replay that has a fix, even after a turn that isn't played" 
 
 test "a patched replay still shows the old core's bugs and unequal draws" with scenarios {
   with_tool(() => {
-    write_file("final", matches.patched_final)
-    write_file("grip", matches.patched_grip)
-    expect run_command("check final grip") == CommandResult {
+    expect run_command("check patched_haste patched_grip") == CommandResult {
       exit_code: 1,
       stdout: """
-        final: a runner differs, but the outcome holds
+        patched_haste: a runner differs, but the outcome holds
           The first difference is in turn 4:
                         old             new
             goat speed  29              25
@@ -613,7 +599,7 @@ test "a patched replay still shows the old core's bugs and unequal draws" with s
             old  badger, hare, goat, stoat
             new  badger, hare, goat, stoat
           Patched, and the squares agree after every turn.
-        grip: the random draws differ, but the outcome holds
+        patched_grip: the random draws differ, but the outcome holds
           The first difference is in turn 5:
                        old  new
             hare grip  30   25
@@ -634,55 +620,52 @@ test "a patched replay still shows the old core's bugs and unequal draws" with s
 
 test "check says where a patched replay's squares differ, and suspects its fixes" with scenarios {
   with_tool(() => {
-    write_file("muddy", short_race + ". .\nfix fox 6 fatigue 1 2 mud 3 4\n. .\n")
-    write_file("early", short_race + ". .\nfix goat 12\n. .\nfix goat 0 haste 1 1\n. .\n. .\n")
-    write_file("undone", short_race + ". .\n. .\n. .\nfix fox 0\nfix fox 11\n")
-    write_file("idle", short_race + ". .\nfix fox 4\n. .\n. .\n. .\n. .\nfix fox 0 stuck 1 3\n")
-    expect run_command("check muddy early undone idle") == CommandResult {
-      exit_code: 1,
-      stdout: """
-        muddy: a runner differs, but the outcome holds
-          The first difference is in turn 1:
-                         old   new
-            fox square   4     6
-            fox speed    14    7
-            fox grip     35    20
-            fox aim      70    40
-            fox mud      none  x3 for 4 turns
-            fox fatigue  none  x1 for 2 turns
-          No known bug of the old core shows, so suspect the fixes.
-          The order after turn 2:
-            old  fox (still running), goat (still running)
-            new  fox (still running), goat (still running)
-          Patched, but the squares first differ in turn 1.
-        early: the outcome changes: the runners end in another order
-          The first difference is in turn 1:
-                         old  new
-            fox place    1    2
-            goat square  4    12
-            goat place   2    1
-          No known bug of the old core shows, so suspect the fixes.
-          The number of random draws differs in:
-                    old  new
-            turn 2  2    1
-          The order after turn 4:
-            old  fox, goat
-            new  goat, fox
-          Patched, but the squares first differ in turn 1.
-        undone: the outcome changes: a runner finishes in only one version
-          The first difference is in turn 3:
-                        old  new
-            fox square  13   11
-          No known bug of the old core shows, so suspect the fixes.
-          The order after turn 3:
-            old  fox, goat (still running)
-            new  fox (still running), goat (still running)
-          Patched, but the squares first differ in turn 3.
-        idle: the same after 4 turns
-          Patched, and the squares agree after every turn.
+    expect run_command("check fix_moves_runner fix_makes_finish fix_undoes_finish harmless_fixes")
+      == CommandResult {
+        exit_code: 1,
+        stdout: """
+          fix_moves_runner: a runner differs, but the outcome holds
+            The first difference is in turn 1:
+                           old   new
+              fox square   4     6
+              fox speed    14    7
+              fox grip     35    20
+              fox aim      70    40
+              fox mud      none  x3 for 4 turns
+              fox fatigue  none  x1 for 2 turns
+            No known bug of the old core shows, so suspect the fixes.
+            The order after turn 2:
+              old  fox (still running), goat (still running)
+              new  fox (still running), goat (still running)
+            Patched, but the squares first differ in turn 1.
+          fix_makes_finish: the outcome changes: the runners end in another order
+            The first difference is in turn 1:
+                           old  new
+              fox place    1    2
+              goat square  4    12
+              goat place   2    1
+            No known bug of the old core shows, so suspect the fixes.
+            The number of random draws differs in:
+                      old  new
+              turn 2  2    1
+            The order after turn 4:
+              old  fox, goat
+              new  goat, fox
+            Patched, but the squares first differ in turn 1.
+          fix_undoes_finish: the outcome changes: a runner finishes in only one version
+            The first difference is in turn 3:
+                          old  new
+              fox square  13   11
+            No known bug of the old core shows, so suspect the fixes.
+            The order after turn 3:
+              old  fox, goat (still running)
+              new  fox (still running), goat (still running)
+            Patched, but the squares first differ in turn 3.
+          harmless_fixes: the same after 4 turns
+            Patched, and the squares agree after every turn.
 
-        """,
-    }
+          """,
+      }
   })
 }
 
@@ -696,14 +679,9 @@ test "a fix that's never applied, or only changes the seed, leaves a match the s
   })
 }
 
-fn without_fixes(saved: Str) -> Text {
-  saved.lines().filter(line => not line.starts_with("fix ")).join("\n") + "\n"
-}
-
 test "patch adds the fixes that a replay needs, and keeps its other lines" with scenarios {
   with_tool(() => {
-    write_file("final", without_fixes(matches.patched_final))
-    expect run_command("patch final") == CommandResult { stdout: matches.patched_final }
+    expect run_command("patch unpatched_haste") == CommandResult { stdout: matches.patched_haste }
   })
 }
 
@@ -728,10 +706,9 @@ test "patch writes no fix for the hare's extra grip alone" with scenarios {
 
 test "patch prints nothing if it can't read the replay, or one of its fixes" with scenarios {
   with_tool(() => {
-    write_file("bad", short_race + ". .\n. .\nfix goat 7 stuck 1 1 immunity 1 2\n")
-    expect run_command("patch bad") == CommandResult {
+    expect run_command("patch clashing_fix") == CommandResult {
       exit_code: 2,
-      stderr: "linger: bad:6: haste can't go with mud, nor immunity with mud or stuck\n",
+      stderr: "linger: clashing_fix:6: haste can't go with mud, nor immunity with mud or stuck\n",
     }
 
     expect run_command("patch missing")
@@ -739,95 +716,36 @@ test "patch prints nothing if it can't read the replay, or one of its fixes" wit
   })
 }
 
-const semi_final = """
-  seed 633
-  track ~*>>>>~*>>..~.>.~...~...>>...>
-  runners fox badger
-  . sprint
-  drink .
-  drink .
-  drink sprint
-  drink drink
-
-  """
-
-const patched_semi_final =
-  "{semi_final}fix fox 24 haste 3 2\nfix badger 27 haste 3 2\n. drink\nfix fox 33 haste 3 1\n"
-
-const lone_finish = """
-  seed 355
-  track >.>...>>.~..>.>.>...
-  runners toad hare goat
-  drink . drink
-  drink sprint sprint
-  drink drink .
-  . drink throw
-
-  """
-
-const drifting_grip = """
-  seed 811
-  track >...~~...>>.~.~~.>~.>..
-  runners fox hare
-  sprint sprint
-  . throw
-  . sprint
-  drink sprint
-  guard drink
-  drink throw
-  . sprint
-
-  """
-
-const archive: List<(Text, Text)> = [
-  ("empty", short_race),
-  ("one", short_race + ". .\n"),
-  ("heat", short_race + ". .\n".repeat(4)),
-  ("semi", semi_final + ". drink\n"),
-  ("saved", patched_semi_final),
-  ("lone", lone_finish),
-  ("grip", drifting_grip),
-  ("edited", short_race + ". .\n. .\n. .\nfix fox 0\nfix fox 11\n"),
-  ("muddy", short_race + ". .\nfix fox 6 fatigue 1 2 mud 3 4\n. .\n"),
-  ("weary", short_race + ". .\nfix fox 4 immunity 1 2\n"),
-  ("late", short_race + ". .\n".repeat(5) + "fix fox 0 stuck 1 3\n"),
-  ("reseeded", short_race + ". .\nfix seed 4\n"),
-  ("torn", short_race + ". .\n.\n"),
-  ("wrong", short_race + ". .\nfix fox 4 haste 4 2\n"),
-]
-
-fn with_archive(scene: fn()) {
-  with_tool(() => {
-    for (name, saved) in archive { write_file(name, saved) }
-    scene()
-  })
-}
-
 test "--brief gives one line to each replay that can be read, and then the totals" with scenarios {
-  with_archive(() => {
-    expect run_command("check --brief heat semi torn saved edited") == CommandResult {
+  files = "whole_race unpatched_swap too_few_moves patched_swap fix_undoes_finish"
+  with_tool(() => {
+    expect run_command("check --brief {files}") == CommandResult {
       exit_code: 2,
       stdout: """
-        heat: the same after 4 turns
-        semi: the outcome changes: the runners end in another order
-        saved: a runner differs, but the outcome holds (patched)
-        edited: the outcome changes: a runner finishes in only one version (patched, but the squares first differ in turn 3)
+        whole_race: the same after 4 turns
+        unpatched_swap: the outcome changes: the runners end in another order
+        patched_swap: a runner differs, but the outcome holds (patched)
+        fix_undoes_finish: the outcome changes: a runner finishes in only one version (patched, but the squares first differ in turn 3)
         checked 5: same 1, outcome holds 1, outcome changes 2, unreadable 1
 
         """,
-      stderr: "linger: torn:5: a turn needs exactly one move for each runner\n",
+      stderr: "linger: too_few_moves:5: a turn needs exactly one move for each runner\n",
     }
   })
 }
 
 test "--brief can come before, among or after the files" with scenarios {
-  arguments = each("--brief empty one heat", "empty --brief one heat", "empty one heat --brief")
-  with_archive(() => {
+  arguments = each(
+    "--brief no_turns one_turn whole_race",
+    "no_turns --brief one_turn whole_race",
+    "no_turns one_turn whole_race --brief",
+  )
+  with_tool(() => {
     expect run_command("check {arguments}") == CommandResult {
       stdout: """
-        empty: the same after 0 turns
-        one: the same after 1 turn
-        heat: the same after 4 turns
+        no_turns: the same after 0 turns
+        one_turn: the same after 1 turn
+        whole_race: the same after 4 turns
         checked 3: same 3, outcome holds 0, outcome changes 0, unreadable 0
 
         """,
@@ -836,13 +754,13 @@ test "--brief can come before, among or after the files" with scenarios {
 }
 
 test "--brief checks and counts a file twice if it's named twice" with scenarios {
-  with_archive(() => {
-    expect run_command("check --brief lone grip lone") == CommandResult {
+  with_tool(() => {
+    expect run_command("check --brief lone_finish extra_grip lone_finish") == CommandResult {
       exit_code: 1,
       stdout: """
-        lone: the outcome changes: a runner finishes in only one version
-        grip: a runner differs, but the outcome holds
-        lone: the outcome changes: a runner finishes in only one version
+        lone_finish: the outcome changes: a runner finishes in only one version
+        extra_grip: a runner differs, but the outcome holds
+        lone_finish: the outcome changes: a runner finishes in only one version
         checked 3: same 0, outcome holds 1, outcome changes 2, unreadable 0
 
         """,
@@ -852,7 +770,7 @@ test "--brief checks and counts a file twice if it's named twice" with scenarios
 
 test "--brief reads standard input" with scenarios {
   with_tool(() => {
-    saved = patched_semi_final.replace("\n", "\r\n")
+    saved = archive.text_of("patched_swap").replace("\n", "\r\n")
     expect run_command("check --brief -", input: saved) == CommandResult {
       exit_code: 1,
       stdout: """
@@ -866,25 +784,26 @@ test "--brief reads standard input" with scenarios {
 
 test "--brief calls a replay patched if it has any fix, even one that's never applied"
     with scenarios {
-  with_archive(() => {
-    expect run_command("check --brief muddy weary late") == CommandResult {
-      exit_code: 1,
-      stdout: """
-        muddy: a runner differs, but the outcome holds (patched, but the squares first differ in turn 1)
-        weary: a runner differs, but the outcome holds (patched)
-        late: the same after 4 turns (patched)
-        checked 3: same 1, outcome holds 2, outcome changes 0, unreadable 0
+  with_tool(() => {
+    expect run_command("check --brief fix_moves_runner fix_adds_effect unplayed_fix")
+      == CommandResult {
+        exit_code: 1,
+        stdout: """
+          fix_moves_runner: a runner differs, but the outcome holds (patched, but the squares first differ in turn 1)
+          fix_adds_effect: a runner differs, but the outcome holds (patched)
+          unplayed_fix: the same after 4 turns (patched)
+          checked 3: same 1, outcome holds 2, outcome changes 0, unreadable 0
 
-        """,
-    }
+          """,
+      }
   })
 }
 
 test "--brief calls a match the same if only the generators' states differ" with scenarios {
-  with_archive(() => {
-    expect run_command("check --brief reseeded") == CommandResult {
+  with_tool(() => {
+    expect run_command("check --brief seed_fix") == CommandResult {
       stdout: """
-        reseeded: the same after 1 turn (patched)
+        seed_fix: the same after 1 turn (patched)
         checked 1: same 1, outcome holds 0, outcome changes 0, unreadable 0
 
         """,
@@ -893,13 +812,13 @@ test "--brief calls a match the same if only the generators' states differ" with
 }
 
 test "--brief prints the totals even if no replay can be read" with scenarios {
-  with_archive(() => {
-    expect run_command("check --brief missing wrong") == CommandResult {
+  with_tool(() => {
+    expect run_command("check --brief missing fix_past_limit") == CommandResult {
       exit_code: 2,
       stdout: "checked 2: same 0, outcome holds 0, outcome changes 0, unreadable 2\n",
       stderr: """
         linger: "missing": no such file or folder
-        linger: wrong:5: an effect's stacks are from 1 to its limit
+        linger: fix_past_limit:5: an effect's stacks are from 1 to its limit
 
         """,
     }
@@ -936,9 +855,9 @@ fn shortened(reports: Str, checked: Size) -> Text {
 }
 
 test "--brief has the verdicts, the errors and the exit code of the full reports" with scenarios {
-  first = each("calm", "hasty", "semi", "missing")
-  with_archive(() => {
-    for (name, _) in archive {
+  first = each("agreeing", "fourth_haste", "unpatched_swap", "missing")
+  with_tool(() => {
+    for (name, _) in archive.files {
       full = run_command("check {first} {name}")
       expect run_command("check --brief {first} {name}")
         == CommandResult { ..full, stdout: shortened(full.stdout, checked: 2) }
@@ -946,90 +865,19 @@ test "--brief has the verdicts, the errors and the exit code of the full reports
   })
 }
 
-const unequal_archive: List<(Text, Text)> = [
-  ("final", without_fixes(matches.patched_final)),
-  (
-    "semi",
-    """
-      seed 860
-      track .......>>>>>~~.~......>>......
-      runners toad goat fox
-      . . sprint
-      sprint drink drink
-      throw drink .
-      drink guard drink
-      . sprint .
-      throw drink drink
-      """,
-  ),
-  ("heat", short_race + ". .\n".repeat(4)),
-  (
-    "lone",
-    """
-      seed 529
-      track ...>.~>.>..>..>>>*...>>.~...>.
-      runners stoat badger fox
-      drink sprint sprint
-      drink throw sprint
-      sprint drink throw
-      . . .
-      drink drink .
-      . drink drink
-      drink drink .
-      drink drink throw
-      """,
-  ),
-  (
-    "held",
-    """
-      seed 855
-      track .>>.~.....>.>.>..>>.>>>
-      runners stoat toad
-      throw drink
-      drink .
-      drink throw
-      drink drink
-      drink drink
-      . drink
-      """,
-  ),
-  (
-    "even",
-    """
-      seed 937
-      track >...>...>.>...>...~..>....>>.
-      runners toad stoat
-      . drink
-      sprint sprint
-      . drink
-      drink throw
-      drink .
-      sprint sprint
-      """,
-  ),
-  ("grip", matches.patched_grip),
-  ("early", short_race + ". .\nfix goat 12\n. .\nfix goat 0 haste 1 1\n. .\n. .\n"),
-  ("saved", matches.patched_final),
-]
-
-fn with_unequal_archive(scene: fn()) {
-  with_tool(() => {
-    for (name, saved) in unequal_archive { write_file(name, saved) }
-    scene()
-  })
-}
-
 test "--brief ends a line with the turns whose draws differ, whatever its verdict" with scenarios {
-  with_unequal_archive(() => {
-    expect run_command("check --brief final semi heat lone held even") == CommandResult {
+  files = "unpatched_haste swap_and_finish whole_race finish_and_draws unequal_draws "
+    + "swap_with_equal_draws"
+  with_tool(() => {
+    expect run_command("check --brief {files}") == CommandResult {
       exit_code: 1,
       stdout: """
-        final: the outcome changes: the runners end in another order; unequal draws in turns 5, 6, 9, 10, 11, 12, 13, 14, 15
-        semi: the outcome changes: the runners end in another order; unequal draws in turn 5
-        heat: the same after 4 turns
-        lone: the outcome changes: a runner finishes in only one version; unequal draws in turns 3, 5, 6, 7, 8
-        held: the random draws differ, but the outcome holds; unequal draws in turns 4, 5
-        even: the outcome changes: the runners end in another order
+        unpatched_haste: the outcome changes: the runners end in another order; unequal draws in turns 5, 6, 9, 10, 11, 12, 13, 14, 15
+        swap_and_finish: the outcome changes: the runners end in another order; unequal draws in turn 5
+        whole_race: the same after 4 turns
+        finish_and_draws: the outcome changes: a runner finishes in only one version; unequal draws in turns 3, 5, 6, 7, 8
+        unequal_draws: the random draws differ, but the outcome holds; unequal draws in turns 4, 5
+        swap_with_equal_draws: the outcome changes: the runners end in another order
         checked 6: same 1, outcome holds 1, outcome changes 4, unreadable 0
 
         """,
@@ -1038,25 +886,26 @@ test "--brief ends a line with the turns whose draws differ, whatever its verdic
 }
 
 test "--brief names the turns whose draws differ after any patched note" with scenarios {
-  with_unequal_archive(() => {
-    expect run_command("check --brief grip early saved") == CommandResult {
-      exit_code: 1,
-      stdout: """
-        grip: the random draws differ, but the outcome holds (patched); unequal draws in turns 6, 10
-        early: the outcome changes: the runners end in another order (patched, but the squares first differ in turn 1); unequal draws in turn 2
-        saved: a runner differs, but the outcome holds (patched)
-        checked 3: same 0, outcome holds 2, outcome changes 1, unreadable 0
+  with_tool(() => {
+    expect run_command("check --brief patched_grip fix_makes_finish patched_haste")
+      == CommandResult {
+        exit_code: 1,
+        stdout: """
+          patched_grip: the random draws differ, but the outcome holds (patched); unequal draws in turns 6, 10
+          fix_makes_finish: the outcome changes: the runners end in another order (patched, but the squares first differ in turn 1); unequal draws in turn 2
+          patched_haste: a runner differs, but the outcome holds (patched)
+          checked 3: same 0, outcome holds 2, outcome changes 1, unreadable 0
 
-        """,
-    }
+          """,
+      }
   })
 }
 
 test "a replay's first word is found past a byte order mark, comments and spaces" with scenarios {
-  heat = short_race + ". .\n".repeat(4)
+  race = archive.text_of("whole_race")
   with_tool(() => {
-    write_file("notes", "\u{feff}# saved\r\n\r# in spring\nseeds 7\n{heat}")
-    write_file("marked", "\u{feff}# saved\r\n\r  # in spring\n  {heat}")
+    write_file("notes", "\u{feff}# saved\r\n\r# in spring\nseeds 7\n{race}")
+    write_file("marked", "\u{feff}# saved\r\n\r  # in spring\n  {race}")
     expect run_command("check --brief notes marked") == CommandResult {
       exit_code: 2,
       stdout: """
@@ -1092,14 +941,14 @@ test "a file is read to its end unless its first 64 KB show that it's no replay"
   (word, wrong_at) = each(first_words)
   rest = "{matches.fourth_haste.trim_prefix("seed")}#{" ".repeat(300_000)}"
   with_tool(() => {
-    write_file("hasty", opening + word + rest)
-    expect run_command("check hasty")
+    write_file("fourth_haste", opening + word + rest)
+    expect run_command("check fourth_haste")
       == if wrong_at is none {
-        CommandResult { exit_code: 1, stdout: hasty_report }
+        CommandResult { exit_code: 1, stdout: fourth_haste_report }
       } else {
         CommandResult {
           exit_code: 2,
-          stderr: "linger: hasty:{line_number}: expected `seed` and a number from 0 to 4294967295\n",
+          stderr: "linger: fourth_haste:{line_number}: expected `seed` and a number from 0 to 4294967295\n",
         }
       }
 
@@ -1112,9 +961,9 @@ test "the rest of a refused standard input can't pass for a second replay" with 
   with_tool(() => {
     stray = "\nx{" ".repeat(300_000)}{matches.fourth_haste}"
     message = "expected `seed` and a number from 0 to 4294967295"
-    expect run_command("check - calm -", input: stray) == CommandResult {
+    expect run_command("check - agreeing -", input: stray) == CommandResult {
       exit_code: 2,
-      stdout: "calm: the same after 2 turns\n",
+      stdout: "agreeing: the same after 2 turns\n",
       stderr: "linger: -:2: {message}\nlinger: -:1: {message}\n",
     }
   })

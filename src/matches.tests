@@ -13,8 +13,8 @@ pub const fourth_haste = """
 
   """
 
-// Sample 25, with the fixes that it needs.
-pub const patched_final = """
+// Sample 25, with the fixes that the goat's fourth stack of haste calls for.
+pub const patched_haste = """
   # The spring final
   seed 25
   track ~.>..*.>.>>........>....>...~..>.....>~.*..>..*...........>

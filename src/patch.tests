@@ -3,7 +3,7 @@ import ./playback
 import ./replay
 
 test "the fixes that a replay needs don't depend on those that it has" {
-  saved = replay.parse(each(matches.patched_final, matches.patched_grip))
+  saved = replay.parse(each(matches.patched_haste, matches.patched_grip))
   needed = needed_fixes(Replay { ..saved, fixes: [] })
   expect needed.size == playback.play(saved).size
   for at, fixes in needed { expect fixes == saved.fixes_after(at) }
