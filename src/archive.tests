@@ -143,3 +143,21 @@ pub fn text_of(name: Str) -> Text {
   (_, text) = files.first_where(file => file.0 == name) else panic("the archive has that file")
   text
 }
+
+// What `check fourth_haste` prints.
+pub const fourth_haste_report = """
+  fourth_haste: the random draws differ, but the outcome holds
+    The first difference is in turn 2:
+                    old             new
+      random draws  3               2
+      hare speed    31              27
+      hare haste    x4 for 3 turns  x3 for 3 turns
+    The old core gave the hare a fourth stack of haste from a pad, though the limit is three.
+    The number of random draws differs in:
+              old  new
+      turn 2  3    2
+    The order after turn 2:
+      old  hare (still running)
+      new  hare (still running)
+
+  """
