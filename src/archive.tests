@@ -100,6 +100,49 @@ const extra_grip = """
 
   """
 
+const both_bugs = """
+  seed 243
+  track ..>...>...>...>..>..>.>.>>..>.>.>.>.
+  runners hare stoat
+  sprint drink
+  sprint drink
+  sprint drink
+  sprint .
+  sprint .
+
+  """
+
+const grip_then_draws = """
+  seed 841
+  track ....~~.~~.~.*...~~~..~.*~*~~*....~.~.~~~
+  runners toad hare fox
+  throw sprint .
+  drink sprint .
+  drink . throw
+  sprint sprint throw
+  throw sprint .
+  drink sprint throw
+  drink sprint throw
+  sprint . .
+  sprint sprint .
+  guard . throw
+
+  """
+
+const six_runners = """
+  seed 598
+  track ..~..>>>.>>.>>~...>...~....>>.
+  runners stoat goat badger toad fox hare
+  drink drink throw drink drink .
+  . . drink throw throw drink
+  drink throw throw drink drink sprint
+  throw drink throw drink throw throw
+  . throw throw drink drink throw
+  throw drink drink drink drink throw
+  throw drink drink drink sprint drink
+
+  """
+
 pub const files: List<(Text, Text)> = [
   // The versions agree.
   ("no_turns", short_race),
@@ -107,14 +150,17 @@ pub const files: List<(Text, Text)> = [
   ("whole_race", short_race + ". .\n".repeat(4)),
   ("agreeing", "seed 1\ntrack ....~.....\nrunners hare fox\n. drink\nthrow .\n"),
 
-  // The old core meets one of its bugs.
+  // The old core meets its bugs.
   ("fourth_haste", matches.fourth_haste),
   ("extra_grip", extra_grip),
+  ("grip_then_draws", grip_then_draws),
+  ("both_bugs", both_bugs),
   ("unequal_draws", unequal_draws),
   ("lone_finish", lone_finish),
   ("finish_and_draws", finish_and_draws),
   ("swap_and_finish", swap_and_finish),
   ("swap_with_equal_draws", swap_with_equal_draws),
+  ("six_runners", six_runners),
   ("unpatched_swap", without_fixes(patched_swap)),
   ("unpatched_haste", without_fixes(matches.patched_haste)),
 

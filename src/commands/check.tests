@@ -18,6 +18,33 @@ test "check says when a replay is the same, and reports when it isn't" with scen
   })
 }
 
+test "check names each bug that shows at the first difference, lane by lane" with scenarios {
+  with_tool(() => {
+    expect run_command("check both_bugs") == CommandResult {
+      exit_code: 1,
+      stdout: """
+        both_bugs: the random draws differ, but the outcome holds
+          The first difference is in turn 4:
+                          old             new
+            random draws  5               4
+            hare grip     30              25
+            stoat speed   30              26
+            stoat haste   x4 for 3 turns  x3 for 1 turn
+          The old core gave the hare back more grip than fatigue took from it.
+          The old core gave the stoat a fourth stack of haste from a pad, though the limit is three.
+          The number of random draws differs in:
+                    old  new
+            turn 4  5    4
+            turn 5  4    5
+          The order after turn 5:
+            old  hare (still running), stoat (still running)
+            new  hare (still running), stoat (still running)
+
+        """,
+    }
+  })
+}
+
 test "check goes on past a replay that it can't read, and exits with 2" with scenarios {
   with_tool(() => {
     expect run_command("check missing bad_move fourth_haste") == CommandResult {

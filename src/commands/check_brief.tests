@@ -1,6 +1,6 @@
 // `linger check --brief`, run on a simulated machine.
 
-import server/scenarios { CommandResult, run_command }
+import server/scenarios { CommandResult, run_command, write_file }
 import ../archive
 import ../main { with_tool }
 
@@ -66,6 +66,23 @@ test "--brief reads standard input" with scenarios {
         checked 1: same 0, outcome holds 1, outcome changes 0, unreadable 0
 
         """,
+    }
+  })
+}
+
+test "--brief finds standard input empty the second time that it's named" with scenarios {
+  with_tool(() => {
+    write_file("no_ending", "seed 7\ntrack ......~.....\nrunners fox")
+    saved = archive.text_of("whole_race")
+    expect run_command("check --brief - no_ending -", input: saved) == CommandResult {
+      exit_code: 2,
+      stdout: """
+        -: the same after 4 turns
+        no_ending: the same after 0 turns
+        checked 3: same 2, outcome holds 0, outcome changes 0, unreadable 1
+
+        """,
+      stderr: "linger: -:1: expected `seed` and a number from 0 to 4294967295\n",
     }
   })
 }

@@ -68,6 +68,74 @@ test "cut keeps the gravest difference, unless it's asked for another" with scen
   })
 }
 
+test "cut keeps all six runners if each of them matters" with scenarios {
+  with_tool(() => {
+    expect run_command("cut six_runners") == CommandResult {
+      stdout: """
+        seed 598
+        track ......>>..>.>.~...............
+        runners  stoat  goat   badger  toad   fox    hare
+                 drink  drink  throw   drink  drink  .
+                 .      .      drink   throw  throw  drink
+                 drink  throw  throw   drink  drink  sprint
+                 throw  drink  throw   drink  throw  throw
+                 .      .      throw   .      .      throw
+
+        # the outcome changes: the runners end in another order
+        #   The first difference is in turn 3:
+        #                   old             new
+        #     random draws  18              17
+        #     fox speed     30              26
+        #     fox haste     x4 for 2 turns  x3 for 2 turns
+        #   The old core gave the fox a fourth stack of haste from a pad, though the limit is three.
+        #   The number of random draws differs in:
+        #             old  new
+        #     turn 3  18   17
+        #     turn 4  11   15
+        #     turn 5  11   12
+        #   The order after turn 5:
+        #     old  fox (still running), goat (still running), stoat (still running), toad (still running), badger (still running), hare (still running)
+        #     new  fox (still running), goat (still running), toad (still running), stoat (still running), badger (still running), hare (still running)
+
+        """,
+    }
+  })
+}
+
+test "cut keeps unequal draws that come long after the first difference" with scenarios {
+  with_tool(() => {
+    expect run_command("cut grip_then_draws") == CommandResult {
+      stdout: """
+        seed 841
+        track ....~~..~...*.....~.......~~.......~...~
+        runners  toad    hare    fox
+                 throw   sprint  .
+                 drink   sprint  .
+                 drink   .       throw
+                 sprint  sprint  throw
+                 throw   sprint  .
+                 drink   .       .
+                 drink   .       .
+                 sprint  sprint  .
+                 .       .       throw
+
+        # the random draws differ, but the outcome holds
+        #   The first difference is in turn 3:
+        #                old  new
+        #     hare grip  30   25
+        #   The old core gave the hare back more grip than fatigue took from it.
+        #   The number of random draws differs in:
+        #             old  new
+        #     turn 9  9    11
+        #   The order after turn 9:
+        #     old  toad (still running), hare (still running), fox (still running)
+        #     new  toad (still running), hare (still running), fox (still running)
+
+        """,
+    }
+  })
+}
+
 test "cut doesn't say that the outcome changes, of a replay whose outcome holds" with scenarios {
   with_tool(() => {
     saved = run_command("sample 399").stdout
@@ -457,6 +525,11 @@ test "cut refuses a replay that doesn't show the difference" with scenarios {
     }
 
     expect run_command("cut fourth_haste --keep order").exit_code == 2
+    expect run_command("cut grip_then_draws --keep order") == CommandResult {
+      exit_code: 2,
+      stderr: "linger: grip_then_draws: nothing to cut, as there's no difference in order\n",
+    }
+
     expect run_command("cut bad_move") == CommandResult {
       exit_code: 2,
       stderr: "linger: bad_move:4: a move is one of . sprint drink throw guard\n",

@@ -21,6 +21,24 @@ test "patch drops stale fixes, keeps unplayed moves and prints line feeds" with 
   })
 }
 
+test "patch keeps a byte order mark, comments and blank lines, and ends each line" with scenarios {
+  with_tool(() => {
+    start = "\u{feff}# saved\nseed 1\ntrack ..>>>>>>>>{".".repeat(26)}\nrunners hare\ndrink\n\n"
+    write_file("marked", "{start}\tdrink # again\n.\n.\nfix hare 1".replace("\n", "\r"))
+    expect run_command("patch marked") == CommandResult {
+      stdout: start + """
+        \tdrink # again
+        fix seed 2516284547
+        .
+        fix hare 17 haste 3 2
+        .
+        fix hare 25 haste 3 1
+
+        """,
+    }
+  })
+}
+
 test "patch writes no fix for the hare's extra grip alone" with scenarios {
   drift = matches.patched_grip.lines()[..8].join("\n") + "\n"
   with_tool(() => {

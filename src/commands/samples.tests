@@ -1,7 +1,35 @@
 // `linger sample` and `linger hunt`, run on a simulated machine.
 
-import server/scenarios { run_command }
+import server/scenarios { CommandResult, run_command }
 import ../main { with_tool }
+
+test "sample makes a replay from the last seed" with scenarios {
+  with_tool(() => {
+    expect run_command("sample 4294967295") == CommandResult {
+      stdout: """
+        seed 4294967295
+        track >....~>*~....~.>.*~..~....*.............*..>........>>>
+        runners  goat    badger  hare
+                 throw   drink   guard
+                 .       throw   .
+                 .       .       drink
+                 sprint  throw   sprint
+                 .       sprint  .
+                 .       .       drink
+                 sprint  guard   sprint
+                 throw   drink   .
+                 throw   .       .
+                 throw   throw   throw
+                 sprint  drink   .
+                 drink   sprint  throw
+                 .       throw   .
+                 drink   .       .
+                 throw   sprint  drink
+
+        """,
+    }
+  })
+}
 
 test "hunt gives a seed the verdict that check gives its sample" with scenarios {
   with_tool(() => {
@@ -16,5 +44,23 @@ test "hunt gives a seed the verdict that check gives its sample" with scenarios 
     expect run_command("hunt --from 1 --to 3").exit_code == 0
     expect run_command("hunt --from 3 --to 5").exit_code == 1
     expect run_command("hunt --from 2 --to 1").exit_code == 2
+  })
+}
+
+test "hunt counts each seed up to the last one" with scenarios {
+  with_tool(() => {
+    expect run_command("hunt --from 4294967288 --to 4294967295") == CommandResult {
+      exit_code: 1,
+      stdout: """
+        matches  verdict                                                       first seeds
+              6  the same                                                      4294967288 4294967289 4294967290 4294967291 4294967292
+              0  the outcome changes: the runners end in another order
+              0  the outcome changes: a runner finishes in only one version
+              2  the random draws differ, but the outcome holds                4294967293 4294967294
+              0  a runner differs, but the outcome holds
+              0  of these differences aren't from a known bug of the old core
+
+        """,
+    }
   })
 }
