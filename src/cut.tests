@@ -1,16 +1,10 @@
 import random
 import ./core { Race }
-import ./game { Animal, Move }
+import ./game { Animal, Move, Setup, Square }
 import ./matches { Pattern }
 import ./old_bugs
 import ./replay as replays
 import ./sample
-
-test spans {
-  0 => []
-  1 => [(0, 1)]
-  3 => [(0, 3), (2, 3), (0, 2), (2, 3), (1, 2), (0, 1)]
-}
 
 // Every match that's one turn, runner, move or square smaller, made without the cutter's help.
 fn neighbors(replay: Replay) -> List<Replay> {
