@@ -3,15 +3,16 @@
 // A cut shifts the later random values and squares, which can end one divergence and start another.
 // So it's only kept if the match, played again from the start, still stands for the whole one.
 
-import ./compare { Change, Symptom, has_change, has_symptom, is_gravest }
+import ./compare { Change, Symptom, has_change, has_symptom }
 import ./cut/kinds {
   Cut, after_cut, cuts_to_try, is_after_cut, is_smaller, rows_and_lanes, special_moves,
   special_squares, takes_one_thing,
 }
+import ./cut/trial { Trial, is_faithful, stands_for, try_out }
 import ./game { Lineup }
 import ./lockstep { Lockstep, Match }
 import ./old_bugs { Causes }
-import ./playback { Frame, Turn }
+import ./playback { Frame }
 import ./replay { Replay }
 
 // Playing a match calls C, which a claim can't do. So every question goes through here, and the
@@ -88,51 +89,6 @@ fn smallest(
   }
 }
 
-// What playing a match showed.
-data Trial { turns: List<Turn>, causes: Causes, changes: List<Change> }
-
-fn try_out(replay: Replay) -> Trial {
-  claim any playback.play(played) returned turns { played == replay and turns == result.turns }
-  claim any old_bugs.causes(turns, lineup) returned causes {
-    turns == result.turns and lineup == replay.setup.lineup and causes == result.causes
-  }
-
-  claim every change: Change {
-    result.changes.has(change) == has_change(result.turns, replay.setup.lineup, change)
-  }
-
-  trial_of(replay, playback.play(replay))
-}
-
-fn trial_of(replay: Replay, take turns: List<Turn>) -> Trial {
-  causes = old_bugs.causes(turns, replay.setup.lineup)
-  Trial { turns, causes, changes: compare.changes_of_outcome(turns, replay.setup.lineup) }
-}
-
-// The smaller match has the symptom, and tells nothing false of the whole one. Its verdict names a
-// difference that the whole has, its outcome only changes as the whole's does, and its runners only
-// meet bugs that they met there. It casts suspicion on the new rules exactly when the whole does.
-spec fn stands_for(part: Trial, whole: Trial, symptom: Symptom) -> Bool {
-  has_symptom(part.turns, symptom)
-    and (every verdict: Symptom {
-      if is_gravest(part.turns, verdict) { has_symptom(whole.turns, verdict) }
-    })
-    and (every change in part.changes { whole.changes.has(change) })
-    and (every bug in part.causes.bugs { whole.causes.bugs.has(bug) })
-    and part.causes.is_unexplained == whole.causes.is_unexplained
-}
-
-fn is_faithful(part: Trial, whole: Trial, symptom: Symptom) -> Bool {
-  claim result == stands_for(part, whole, symptom)
-
-  verdict = compare.gravest_symptom(part.turns) else return false
-  compare.shows(part.turns, symptom)
-    and compare.shows(whole.turns, verdict)
-    and part.changes.all(change => whole.changes.has(change))
-    and part.causes.bugs.all(bug => whole.causes.bugs.has(bug))
-    and part.causes.is_unexplained == whole.causes.is_unexplained
-}
-
 // False if the old version alone shows that a match can't stand for the whole one: it meets a bug
 // that the whole doesn't, or has no bug to explain a difference with.
 fn may_be_faithful(old_frames: [Frame], lineup: Lineup, whole: Causes) -> Bool {
@@ -169,7 +125,9 @@ fn count_hopeless(
 
     lockstep.play(edit batch)
     for at, part in take batch {
-      if is_faithful(trial_of(part.replay, part.turns), whole, symptom) { return positions[at] }
+      if is_faithful(Trial.from_turns(part.turns, part.replay.setup.lineup), whole, symptom) {
+        return positions[at]
+      }
     }
 
     from = to
