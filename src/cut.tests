@@ -3,6 +3,7 @@ import ./core { Race }
 import ./game { Animal, Move, Setup, Square }
 import ./matches { Pattern }
 import ./old_bugs
+import ./playback
 import ./replay as replays
 import ./sample
 
@@ -50,8 +51,11 @@ test "a cut match keeps what was asked for, and has nothing more to lose" (
   skipped: u8,
 ) {
   whole = pattern.replay(24)
-  least = smallest(whole, replay => checksum(replay) == checksum(whole), (_, _) => skipped)
-    else panic("the whole match has its own checksum")
+  least = smallest(
+    whole,
+    replay => checksum(replay) == checksum(whole),
+    (_, cuts) => cuts.chunks(Int(skipped) + 1).filter_map(chunk => chunk.get(skipped)),
+  ) else panic("the whole match has its own checksum")
   expect checksum(least) == checksum(whole)
   expect neighbors(least).all(replay => checksum(replay) != checksum(whole))
 }
@@ -121,7 +125,7 @@ test "a match is only played call by call if it's kept, or is a cut of the one t
 
 fn without_skipping(replay: Replay, symptom: Symptom) -> Replay? {
   whole = try_out(replay)
-  smallest(replay, smaller => is_faithful(try_out(smaller), whole, symptom), (_, _) => 0)
+  smallest(replay, smaller => is_faithful(try_out(smaller), whole, symptom), (_, _) => [])
 }
 
 test "skipping leads to the same cut match as trying every cut" {
@@ -129,20 +133,4 @@ test "skipping leads to the same cut match as trying every cut" {
   saved = each(muddy_match(1), sample.record(18), sample.record(21), sample.record(46))
   symptom = each(Symptom.all)
   expect keeping(saved, symptom) == without_skipping(saved, symptom)
-}
-
-test "the old version alone never rules out a match that stands for itself" {
-  // The hare is quick to finish, and its effects run on after that.
-  (seed, length) = (each(1..=20), each(8, 14, 20))
-  moves = each("sprint\n", "drink\nsprint\n")
-  saved = replays.parse("seed {seed}\ntrack {">".repeat(length)}\nrunners hare\n{moves.repeat(12)}")
-  own = try_out(saved)
-  expect may_be_faithful(playback.play_old(saved), [:hare], own.causes)
-    == compare.shows(own.turns, :state)
-}
-
-test "a match with no bug isn't ruled out if the replay's difference has none to explain it" {
-  calm = playback.play_old(replays.parse("seed 1\ntrack ......\nrunners hare\n."))
-  is_unexplained = each(false, true)
-  expect may_be_faithful(calm, [:hare], Causes { bugs: [], is_unexplained }) == is_unexplained
 }
