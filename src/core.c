@@ -89,36 +89,28 @@ static Races *core_Races_start(SetupList setups) {
 
 static void core_free_Races(Races *self) { free(self); }
 
-static struct race *caught_up(Races *self, Order order) {
-  if ((size_t)order.race >= self->count) abort();
-  struct race *race = &self->each[order.race];
-  while (race->draws < order.draws) race_rand(race);
+static struct race *caught_up(Races *self, HalfRequest request) {
+  if ((size_t)request.race >= self->count) abort();
+  struct race *race = &self->each[request.race];
+  while (race->draws < request.draws) race_rand(race);
   return race;
 }
 
-static OutcomeList core_Races_act(Races *self, int64_t lane, OrderList orders) {
-  OutcomeList outcomes;
-  make_list(outcomes, orders.size);
-  for (size_t at = 0; at < orders.size; at++) {
-    Order order = orders.data[at];
-    struct race *race = caught_up(self, order);
-    struct pickup pickup = race_act(race, lane, order.move, order.ability);
-    outcomes.data[at] = (Outcome){.draws = race->draws, .pickup = pickup_of(pickup)};
-  }
-  return outcomes;
+static struct pickup play_half(struct race *race, Half half, int lane, HalfRequest request) {
+  if (half == Half_act) return race_act(race, lane, request.move, request.ability);
+  int effect = race_step(race, lane, request.move, request.ability);
+  return (struct pickup){effect == FX_NONE ? NOBODY : lane, effect};
 }
 
-static OutcomeList core_Races_step(Races *self, int64_t lane, OrderList orders) {
-  OutcomeList outcomes;
-  make_list(outcomes, orders.size);
-  for (size_t at = 0; at < orders.size; at++) {
-    Order order = orders.data[at];
-    struct race *race = caught_up(self, order);
-    int effect = race_step(race, lane, order.move, order.ability);
-    struct pickup pickup = {effect == FX_NONE ? NOBODY : lane, effect};
-    outcomes.data[at] = (Outcome){.draws = race->draws, .pickup = pickup_of(pickup)};
+static HalfReplyList core_Races_play_half(Races *self, Half half, int64_t lane, HalfRequestList requests) {
+  HalfReplyList replies;
+  make_list(replies, requests.size);
+  for (size_t at = 0; at < requests.size; at++) {
+    struct race *race = caught_up(self, requests.data[at]);
+    struct pickup pickup = play_half(race, half, lane, requests.data[at]);
+    replies.data[at] = (HalfReply){.draws = race->draws, .pickup = pickup_of(pickup)};
   }
-  return outcomes;
+  return replies;
 }
 
 static StandingListList core_Races_standings(Races *self) {

@@ -22,10 +22,14 @@ pub data Progress { seed: u32, draws: Size, standings: List<Standing> }
 // One version of the game between two turns. `conditions` is in the order of lanes.
 pub data Snapshot { progress: Progress, conditions: List<Condition> }
 
-// Half a turn for a runner in one of several races. That race's generator first catches up to
-// `draws`, which also counts the values that the effect rules have used.
-pub data Order { race: Size, draws: Size, move: Move, ability: u16 }
-pub data Outcome { draws: Size, pickup: Pickup? }
+// The halves of a runner's turn, as in Race.act and Race.step.
+pub type Half = act | step
+
+// What one of several races needs to play half of a runner's turn. That race's generator first
+// catches up to `draws`, which also counts the values that the effect rules have used. `ability` is
+// the runner's aim if it acts, and its speed if it steps.
+pub data HalfRequest { race: Size, draws: Size, move: Move, ability: u16 }
+pub data HalfReply { draws: Size, pickup: Pickup? }
 
 pub port Core {
   base_abilities(animal: Animal) readonly -> Abilities
@@ -49,11 +53,10 @@ pub port Core {
   Race.set_position(edit self, lane: Lane, position: Position)
 }
 
-// These do as Race's do, to each race or order in turn. An order's ability is its aim or speed.
+// These do as Race's do, to each race or request in turn.
 pub port ManyRaces {
   Races.start(setups: [Setup]) -> Races
-  Races.act(edit self, lane: Lane, orders: [Order]) -> List<Outcome>
-  Races.step(edit self, lane: Lane, orders: [Order]) -> List<Outcome>
+  Races.play_half(edit self, half: Half, lane: Lane, requests: [HalfRequest]) -> List<HalfReply>
   Races.standings(self) readonly -> List<List<Standing>>
 }
 

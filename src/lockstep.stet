@@ -4,14 +4,14 @@
 // for each turn. Here the old version of a match takes one call, and each call for the new version
 // serves all of the matches. None of this is proved, so it's only for ruling cuts out.
 
-import ./core { Core, OldGame, Order, Race, Races }
+import ./core { Core, Half, HalfRequest, OldGame, Race, Races }
 import ./effects { Runner }
 import ./game { Draw, Lane, Move, Setup, max_lanes }
 import ./playback { Frame, Turn }
 import ./replay { Replay }
 
-// A match whose old version has been played, and whose new version is catching up.
-pub type Match {
+// A match in a batch. Its old version has been played, and its new version is catching up.
+pub type BatchEntry {
   pub readonly replay: Replay,
   pub readonly old_frames: List<Frame>,
   pub readonly turns: List<Turn> = [],
@@ -21,15 +21,15 @@ pub type Match {
   is_over: Bool = false,
 }
 
-pub fn Match.new(take replay: Replay) -> Match {
+pub fn BatchEntry.new(take replay: Replay) -> BatchEntry {
   require not replay.has_fixes()
 
   old_frames = playback.play_old(replay)
-  Match { replay, old_frames }
+  BatchEntry { replay, old_frames }
 }
 
 // Returns none once the moves have run out, or the race is over in both versions.
-fn Match.next_moves(self) -> [Move]? {
+fn BatchEntry.next_moves(self) -> [Move]? {
   if @is_over { none } else { try @replay.turns.get(@turns.size) }
 }
 
@@ -48,54 +48,58 @@ fn Lockstep.draw(edit self, edit draws: Size) -> Draw {
   @values[draws - 1]
 }
 
-type Half = act | step
-
 // Has this lane's runner act or move, in each match that has one and is still being played.
-fn Lockstep.play_half(edit self, edit races: Races, edit matches: [Match], half: Half, lane: Lane) {
-  var orders = List<Order>()
-  for race, own in matches {
-    move = own.next_moves()?.get(lane) else continue
-    abilities = own.runners[lane].abilities()
+fn Lockstep.play_half(
+  edit self,
+  edit races: Races,
+  edit batch: [BatchEntry],
+  half: Half,
+  lane: Lane,
+) {
+  var requests = List<HalfRequest>()
+  for race, entry in batch {
+    move = entry.next_moves()?.get(lane) else continue
+    abilities = entry.runners[lane].abilities()
     ability = if half == :act { abilities.aim } else { abilities.speed }
-    orders.push(Order { race, draws: own.draws, move, ability })
+    requests.push(HalfRequest { race, draws: entry.draws, move, ability })
   }
 
-  if orders.is_empty() { return }
-  outcomes = if half == :act { races.act(lane, orders) } else { races.step(lane, orders) }
-  for at, order in orders {
-    edit own = matches[order.race]
-    own.draws = outcomes[at].draws
-    if outcomes[at].pickup is some(pickup) {
-      own.runners[pickup.lane].gain(pickup.effect, () => @draw(edit own.draws))
+  if requests.is_empty() { return }
+  replies = races.play_half(half, lane, requests)
+  for at, request in requests {
+    edit entry = batch[request.race]
+    entry.draws = replies[at].draws
+    if replies[at].pickup is some(pickup) {
+      entry.runners[pickup.lane].gain(pickup.effect, () => @draw(edit entry.draws))
     }
   }
 }
 
-// Fills in each match's turns. A turn goes as in NewGame.play.
-pub fn Lockstep.play(edit self, edit matches: [Match]) {
-  require matches.all(own => own.replay.setup.seed == @seed and own.turns.is_empty())
+// Fills in each match's turns. A turn goes as in NewGame.play, and has to change along with it.
+pub fn Lockstep.play(edit self, edit batch: [BatchEntry]) {
+  require batch.all(entry => entry.replay.setup.seed == @seed and entry.turns.is_empty())
 
-  var races = Races.start(matches.map(own => own.replay.setup))
-  for edit own in matches {
-    own.runners = own.replay.setup.lineup.map(animal => Runner(Core.base_abilities(animal)))
+  var races = Races.start(batch.map(entry => entry.replay.setup))
+  for edit entry in batch {
+    entry.runners = entry.replay.setup.lineup.map(animal => Runner(Core.base_abilities(animal)))
   }
 
-  while matches.any(own => own.next_moves() is not none) {
+  while batch.any(entry => entry.next_moves() is not none) {
     for half in Half.all {
-      for lane in 0..max_lanes { @play_half(edit races, edit matches, half, lane) }
+      for lane in 0..max_lanes { @play_half(edit races, edit batch, half, lane) }
     }
 
     for race, standings in take races.standings() {
-      edit own = matches[race]
-      if own.next_moves() is none { continue }
-      for edit runner in own.runners { runner.end_turn(() => @draw(edit own.draws)) }
+      edit entry = batch[race]
+      if entry.next_moves() is none { continue }
+      for edit runner in entry.runners { runner.end_turn(() => @draw(edit entry.draws)) }
 
-      conditions = own.runners.map(runner => runner.condition())
-      older = own.old_frames[own.turns.size]
-      newer = Frame { draws: own.draws - own.earlier_draws, standings, conditions }
-      own.earlier_draws = own.draws
-      own.is_over = older.is_over() and newer.is_over()
-      own.turns.push(Turn { older, newer })
+      conditions = entry.runners.map(runner => runner.condition())
+      older = entry.old_frames[entry.turns.size]
+      newer = Frame { draws: entry.draws - entry.earlier_draws, standings, conditions }
+      entry.earlier_draws = entry.draws
+      entry.is_over = older.is_over() and newer.is_over()
+      entry.turns.push(Turn { older, newer })
     }
   }
 }

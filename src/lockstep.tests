@@ -6,9 +6,9 @@ fn with_seed(saved: Replay, seed: u32) -> Replay {
 }
 
 fn Lockstep.plays_as_one_by_one(edit self, replays: [Replay]) -> Bool {
-  var batch = replays.map(saved => Match(with_seed(saved, @seed)))
+  var batch = replays.map(saved => BatchEntry(with_seed(saved, @seed)))
   @play(edit batch)
-  batch.all(own => own.turns == playback.play(own.replay))
+  batch.all(entry => entry.turns == playback.play(entry.replay))
 }
 
 test "matches of any lanes and lengths play in lockstep as they do alone" (

@@ -40,6 +40,9 @@ spec fn idle_are_unchanged(runners: [Runner], before: [Runner]) -> Bool {
 }
 
 // Everybody acts, then everybody moves, and then effects count down, each in the order of lanes.
+//
+// Lockstep.play repeats this order for a batch of matches, so change it along with this. The two
+// share no code, because the tests check that one against this one.
 pub fn NewGame.play(edit self, moves: [Move]) {
   require moves.size == @runners.size
   claim never uses OldRules

@@ -5,7 +5,7 @@
 
 import ../compare { Symptom }
 import ../game { Lineup }
-import ../lockstep { Lockstep, Match }
+import ../lockstep { Lockstep, BatchEntry }
 import ../old_bugs { Causes }
 import ../playback { Frame }
 import ../replay { Replay }
@@ -37,19 +37,19 @@ fn Shortcut.first_faithful(edit self, replay: Replay, cuts: [Cut]) -> (Size, Rep
   var from = 0, batch_size = first_batch
   while from < cuts.size {
     to = min(from + batch_size, cuts.size)
-    var positions = List<Size>(), batch = List<Match>()
+    var positions = List<Size>(), batch = List<BatchEntry>()
     for at in from..to {
-      part = Match(after_cut(replay, cuts[at]) else continue)
-      if may_be_faithful(part.old_frames, part.replay.setup.lineup, @whole.causes) {
+      entry = BatchEntry(after_cut(replay, cuts[at]) else continue)
+      if may_be_faithful(entry.old_frames, entry.replay.setup.lineup, @whole.causes) {
         positions.push(at)
-        batch.push(part)
+        batch.push(entry)
       }
     }
 
     @lockstep.play(edit batch)
-    for at, part in take batch {
-      played = Trial.from_turns(part.turns, part.replay.setup.lineup)
-      if is_faithful(played, @whole, @symptom) { return (positions[at], part.replay) }
+    for at, entry in take batch {
+      played = Trial.from_turns(entry.turns, entry.replay.setup.lineup)
+      if is_faithful(played, @whole, @symptom) { return (positions[at], entry.replay) }
     }
 
     from = to
