@@ -111,8 +111,10 @@ fn check_file(edit inputs: Inputs, file: cli.FileOrDash, is_brief: Bool) -> Find
         and result == totals.finding_for(turns)
         and io.printed() is some(out)
         and if is_brief {
-          any report.brief(compared, has_fixes) returned text {
-            compared == turns and has_fixes == played.has_fixes() and out.ends_with(text)
+          any report.brief(compared, first_fixed_turn) returned text {
+            compared == turns
+              and first_fixed_turn == played.first_fixed_turn()
+              and out.ends_with(text)
           }
         } else {
           any report.comparison(compared, lineup, first_fixed_turn) returned text {
@@ -133,7 +135,7 @@ fn check_file(edit inputs: Inputs, file: cli.FileOrDash, is_brief: Bool) -> Find
   turns = playback.play(saved)
   name = printf.replace_control_chars(file.text())
   remarks = if is_brief {
-    report.brief(turns, saved.has_fixes())
+    report.brief(turns, saved.first_fixed_turn())
   } else {
     report.comparison(turns, saved.setup.lineup, saved.first_fixed_turn())
   }

@@ -137,18 +137,40 @@ fn outcome_text(last: Turn, number: Int, lineup: Lineup) -> Text {
     + indented([["old", order_text(last.older, lineup)], ["new", order_text(last.newer, lineup)]])
 }
 
-fn patched_text(turns: [Turn]) -> Text {
-  claim (result == "  Patched, and the squares agree after every turn.\n")
-    == every turn in turns { compare.have_same_squares(turn) }
+type Form = full | brief
 
-  match compare.first_unequal_squares(turns) {
-    none => "  Patched, and the squares agree after every turn.\n"
-    some(at) => "  Patched, but the squares first differ in turn {at + 1}.\n"
+// What a report says of the replay's fixes. `first_fixed_turn` is none if it has no fixes.
+fn patched_remark(turns: [Turn], first_fixed_turn: Size?, form: Form) -> Text {
+  claim (result == "") == (first_fixed_turn is none)
+  claim if first_fixed_turn is not none {
+    (every turn in turns { compare.have_same_squares(turn) }) == match form {
+      :full => result == "  Patched, and the squares agree after every turn.\n"
+      :brief => result == " (patched)"
+    }
+  }
+
+  if first_fixed_turn is none { return "" }
+  caveat = compare.first_unequal_squares(turns)
+    .map(at => ", but the squares first differ in turn {at + 1}")
+  match form {
+    :full => "  Patched{caveat else ", and the squares agree after every turn"}.\n"
+    :brief => " (patched{caveat else ""})"
   }
 }
 
-// The first line is the verdict, and the others are indented below it. `first_fixed_turn` is none
-// if the replay has no fixes.
+// The indented lines that say how the versions differ. It's empty if they don't.
+fn differences_text(turns: [Turn], lineup: Lineup, first_fixed_turn: Size?) -> Text {
+  claim compare.draw_alike(turns) or result.contains(draws_table(draws_rows(turns)))
+
+  at = compare.first_difference(turns) else return ""
+  is_after_fix = first_fixed_turn is some(fixed) and fixed <= at
+  suspect = if is_after_fix { "the fixes" } else { "the new rules" }
+  first_difference_text(turns[at], at + 1, lineup, suspect)
+    + draws_text(turns)
+    + outcome_text(turns[turns.size - 1], turns.size, lineup)
+}
+
+// The first line is the verdict, and the others are indented below it.
 pub fn comparison(turns: [Turn], lineup: Lineup, first_fixed_turn: Size? = none) -> Text {
   claim result.starts_with(verdict(turns))
   claim result.starts_with("{opening(turns)}\n")
@@ -157,18 +179,11 @@ pub fn comparison(turns: [Turn], lineup: Lineup, first_fixed_turn: Size? = none)
   claim compare.draw_alike(turns) or result.contains(draws_table(draws_rows(turns)))
 
   // So is whether a patched replay's squares agree.
-  claim first_fixed_turn is none or result.ends_with(patched_text(turns))
+  claim result.ends_with(patched_remark(turns, first_fixed_turn, :full))
 
-  last_line = if first_fixed_turn is none { "" } else { patched_text(turns) }
-  at = compare.first_difference(turns) else return "{opening(turns)}\n" + last_line
-
-  is_after_fix = first_fixed_turn is some(fixed) and fixed <= at
-  suspect = if is_after_fix { "the fixes" } else { "the new rules" }
   "{opening(turns)}\n"
-    + first_difference_text(turns[at], at + 1, lineup, suspect)
-    + draws_text(turns)
-    + outcome_text(turns[turns.size - 1], turns.size, lineup)
-    + last_line
+    + differences_text(turns, lineup, first_fixed_turn)
+    + patched_remark(turns, first_fixed_turn, :full)
 }
 
 // The comparison of a cut match, as comments. `whole` is how the replay played before it was cut.
@@ -181,16 +196,8 @@ pub fn cut_comments(whole: [Turn], part: [Turn], lineup: Lineup) -> Text {
     "# whole replay: {verdict(whole)}\n# cut match: {verdict(part)}\n"
   }
 
-  heading + comparison(part, lineup).lines()[1..].map(line => "# {line}\n").join("")
-}
-
-fn patched_note(turns: [Turn]) -> Text {
-  claim (result == " (patched)") == every turn in turns { compare.have_same_squares(turn) }
-
-  match compare.first_unequal_squares(turns) {
-    none => " (patched)"
-    some(at) => " (patched, but the squares first differ in turn {at + 1})"
-  }
+  differences = differences_text(part, lineup, first_fixed_turn: none)
+  heading + differences.lines().map(line => "# {line}\n").join("")
 }
 
 fn draws_note(turns: [Turn]) -> Text {
@@ -210,16 +217,16 @@ fn draws_note(turns: [Turn]) -> Text {
 }
 
 // One line that stands in for the whole comparison.
-pub fn brief(turns: [Turn], has_fixes: Bool) -> Text {
+pub fn brief(turns: [Turn], first_fixed_turn: Size? = none) -> Text {
   // It has the full report's verdict and first line, and only adds to that if there's a fix or a
   // turn whose draws differ.
   claim result.starts_with(verdict(turns))
-  claim if has_fixes {
-    result == "{opening(turns)}{patched_note(turns)}{draws_note(turns)}\n"
-  } else {
+  claim if first_fixed_turn is none {
     result == "{opening(turns)}{draws_note(turns)}\n"
+  } else {
+    result
+      == "{opening(turns)}{patched_remark(turns, first_fixed_turn, :brief)}{draws_note(turns)}\n"
   }
 
-  note = if has_fixes { patched_note(turns) } else { "" }
-  "{opening(turns)}{note}{draws_note(turns)}\n"
+  "{opening(turns)}{patched_remark(turns, first_fixed_turn, :brief)}{draws_note(turns)}\n"
 }

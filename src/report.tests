@@ -107,11 +107,11 @@ test "a brief line names the first turn whose squares differ, even if they agree
   var turns = playback.play(replay.parse("seed 1\ntrack {".".repeat(20)}\nrunners toad\n.\n.\n."))
   turns[0].newer.conditions[0].abilities.aim += 1
   verdict_text = "a runner differs, but the outcome holds"
-  expect brief(turns, has_fixes: true) == "{verdict_text} (patched)\n"
+  expect brief(turns, first_fixed_turn: 0) == "{verdict_text} (patched)\n"
   turns[1].newer.standings[0].position += 1
-  expect brief(turns, has_fixes: true)
+  expect brief(turns, first_fixed_turn: 0)
     == "{verdict_text} (patched, but the squares first differ in turn 2)\n"
-  expect brief(turns, has_fixes: false) == "{verdict_text}\n"
+  expect brief(turns, first_fixed_turn: none) == "{verdict_text}\n"
 }
 
 // The words that a reader would take for the numbers of turns with unequal draws, in any report.
@@ -151,7 +151,7 @@ test "every report names just the turns whose draws differ, whatever else does" 
     if finishes { last.newer.standings[0].has_finished = true }
   }
 
-  full = comparison(turns, [:toad, :hare], if has_fixes { 0 } else { none })
-  expect turns_named_unequal(full) == expected
-  expect turns_named_unequal(brief(turns, has_fixes)) == expected
+  first_fixed_turn: Size? = if has_fixes { 0 } else { none }
+  expect turns_named_unequal(comparison(turns, [:toad, :hare], first_fixed_turn)) == expected
+  expect turns_named_unequal(brief(turns, first_fixed_turn)) == expected
 }
