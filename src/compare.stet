@@ -27,6 +27,11 @@ pub spec fn draw_alike(turns: [Turn]) -> Bool {
   every turn in turns { turn.older.draws == turn.newer.draws }
 }
 
+// The position of each turn whose draws differ, once and in order.
+pub spec fn turns_with_unequal_draws(turns: [Turn]) -> [Int] {
+  range_list(0, turns.size).filter(at => turns[at].older.draws != turns[at].newer.draws)
+}
+
 pub spec fn have_same_squares(turn: Turn) -> Bool {
   older = turn.older.standings
   newer = turn.newer.standings
@@ -48,6 +53,10 @@ pub spec fn end_with_same_finishers(turns: [Turn]) -> Bool {
   newer = turns[turns.size - 1].newer.standings
   older.size == newer.size
     and every lane in 0..older.size { older[lane].has_finished == newer[lane].has_finished }
+}
+
+pub spec fn outcome_holds(turns: [Turn]) -> Bool {
+  end_in_same_order(turns) and end_with_same_finishers(turns)
 }
 
 pub spec fn has_symptom(turns: [Turn], symptom: Symptom) -> Bool {
@@ -106,9 +115,7 @@ pub fn first_difference(turns: [Turn]) -> Size? {
 
 // Returns the positions in `turns`.
 pub fn unequal_draws(turns: [Turn]) -> List<Size> {
-  // Each such turn is listed once, in order, and nothing else is.
-  claim result
-    == range_list(0, turns.size).filter(at => turns[at].older.draws != turns[at].newer.draws)
+  claim result == turns_with_unequal_draws(turns)
 
   var found = List<Size>()
   for at, turn in turns {

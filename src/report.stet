@@ -19,14 +19,14 @@ fn verdict(turns: [Turn]) -> Str {
 
   // A studio is told that the outcome changes exactly when somebody's place or finish does, and
   // any other match that differs is said to keep its outcome.
-  spec outcome_holds = compare.end_in_same_order(turns) and compare.end_with_same_finishers(turns)
-  claim result.starts_with("the outcome changes") == not outcome_holds
-  claim result.ends_with("the outcome holds") == (outcome_holds and not compare.always_agree(turns))
+  claim result.starts_with("the outcome changes") == not compare.outcome_holds(turns)
+  claim result.ends_with("the outcome holds")
+    == (compare.outcome_holds(turns) and not compare.always_agree(turns))
 
   // The words are those for the gravest difference, whatever the order of Symptom's cases.
   claim result.ends_with("in another order") == not compare.end_in_same_order(turns)
   claim result.starts_with("the random draws differ")
-    == (outcome_holds and not compare.draw_alike(turns))
+    == (compare.outcome_holds(turns) and not compare.draw_alike(turns))
 
   headline(compare.gravest_symptom(turns))
 }
@@ -105,10 +105,7 @@ fn draws_row(turn: Turn, at: Size) -> List<Text> {
 
 fn draws_rows(turns: [Turn]) -> List<List<Text>> {
   // There's a row for each turn whose draws differ, in order, and no other.
-  claim result
-    == range_list(0, turns.size)
-      .filter(at => turns[at].older.draws != turns[at].newer.draws)
-      .map(at => draws_row(turns[at], at))
+  claim result == compare.turns_with_unequal_draws(turns).map(at => draws_row(turns[at], at))
 
   compare.unequal_draws(turns).map(at => draws_row(turns[at], at))
 }
@@ -203,10 +200,7 @@ pub fn cut_comments(whole: [Turn], part: [Turn], lineup: Lineup) -> Text {
 fn draws_note(turns: [Turn]) -> Text {
   // It names each turn whose draws differ, once and in order, and no other.
   claim (result == "") == compare.draw_alike(turns)
-  spec named = range_list(0, turns.size)
-    .filter(at => turns[at].older.draws != turns[at].newer.draws)
-    .map(at => "{at + 1}")
-    .join(", ")
+  spec named = compare.turns_with_unequal_draws(turns).map(at => "{at + 1}").join(", ")
   claim result == ""
     or result == "; unequal draws in turn {named}"
     or result == "; unequal draws in turns {named}"

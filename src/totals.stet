@@ -12,11 +12,10 @@ pub table Finding | label: Str {
 }
 
 pub fn finding_for(turns: [Turn]) -> Finding {
-  // These are the terms in which report.verdict's words are proved.
-  spec outcome_holds = compare.end_in_same_order(turns) and compare.end_with_same_finishers(turns)
   claim (result == :same) == compare.always_agree(turns)
-  claim (result == :outcome_holds) == (outcome_holds and not compare.always_agree(turns))
-  claim (result == :outcome_changes) == not outcome_holds
+  claim (result == :outcome_holds)
+    == (compare.outcome_holds(turns) and not compare.always_agree(turns))
+  claim (result == :outcome_changes) == not compare.outcome_holds(turns)
   claim result != :unreadable
 
   match compare.gravest_symptom(turns) {
