@@ -1,0 +1,143 @@
+// Reads a replay from its text.
+
+part of replay
+
+pub table Problem | message: Str {
+  no_seed         | "expected `seed` and a number from 0 to 4294967295"
+  no_track        | "expected `track` and a row of squares"
+  bad_square      | "a square is one of . > ~ *"
+  long_track      | "the core holds a track of at most {max_track} squares"
+  no_runners      | "expected `runners` and at least one animal"
+  bad_animal      | "a runner is one of hare, fox, stoat, goat, badger and toad"
+  same_animal     | "an animal can only run in one lane"
+  bad_move        | "a move is one of . sprint drink throw guard"
+  move_count      | "a turn needs exactly one move for each runner"
+  early_fix       | "a fix has to come after a turn"
+  bad_fix         | "expected `fix seed` and a number, or `fix`, a runner and a square"
+  bad_fix_seed    | "a fix's seed is one number from 0 to 4294967295"
+  not_racing      | "a fix can only name a runner who is in this race"
+  bad_position    | "a fix's square is a number from 0 to {max_position}"
+  bad_effect      | "an effect is haste, mud, immunity, fatigue or stuck, with its stacks and turns"
+  same_effect     | "a fix can only list an effect once"
+  bad_stacks      | "an effect's stacks are from 1 to its limit"
+  bad_turns       | "an effect's turns are from 1 to the longest that it lasts"
+  clash           | "haste can't go with mud, nor immunity with mud or stuck"
+}
+
+pub data Invalid { line_number: Int, problem: Problem }
+
+fn parse_seed(words: [Str]) -> u32 {
+  ["seed", digits] = words else fail Problem.no_seed
+  number = digits.to_u64() else fail Problem.no_seed
+  u32.of(number) else fail Problem.no_seed
+}
+
+fn parse_track(words: [Str]) -> Track {
+  ["track", symbols] = words else fail Problem.no_track
+  squares = symbols.bytes.map(symbol => {
+    Square.all.first_where(square => square_symbol(square) == symbol) else fail Problem.bad_square
+  })
+
+  Track.of(squares) else fail Problem.long_track
+}
+
+fn parse_lineup(words: [Str]) -> Lineup {
+  ["runners", _, ..] = words else fail Problem.no_runners
+  var animals = List<Animal>()
+  for name in words[1..] {
+    animal = Animal.from_name(name) else fail Problem.bad_animal
+    if animals.has(animal) { fail Problem.same_animal }
+    animals.push(animal)
+  }
+
+  Lineup.of(animals) else panic("there's a lane for every animal")
+}
+
+fn parse_turn(words: [Str], lanes: Size) -> List<Move> {
+  if words.size != lanes { fail Problem.move_count }
+  words.map(
+    word => Move.all.first_where(move => move_word(move) == word) else fail Problem.bad_move
+  )
+}
+
+fn number_within(digits: Str, low: Int, high: Int) -> Int? {
+  number = try digits.bytes.parse_digits(10)
+  if low <= number <= high { number } else { none }
+}
+
+fn parse_statuses(words: [Str]) -> AllowedStatuses {
+  var statuses = [Status {}; 5]
+  for group in words.chunks(3) {
+    [name, stacks_word, turns_word] = group else fail Problem.bad_effect
+    effect = Effect.from_name(name) else fail Problem.bad_effect
+    if statuses[Int(effect)].stacks > 0 { fail Problem.same_effect }
+    stacks = number_within(stacks_word, 1, effects.limit(effect)) else fail Problem.bad_stacks
+    turns = number_within(turns_word, 1, effects.longest(effect)) else fail Problem.bad_turns
+    statuses[Int(effect)] = Status { stacks: u8(stacks), turns_left: u8(turns) }
+  }
+
+  AllowedStatuses.of(statuses) else fail Problem.clash
+}
+
+// Reads the words after `fix`.
+fn parse_fix(words: [Str], lineup: Lineup) -> Fix {
+  [name, digits, ..] = words else fail Problem.bad_fix
+  if name == "seed" {
+    return :seed(parse_seed(words) catch _ { fail Problem.bad_fix_seed })
+  }
+
+  lane = lineup.find_where(animal => animal.name == name) else fail Problem.not_racing
+  position = number_within(digits, 0, max_position) else fail Problem.bad_position
+  :runner(lane, position, parse_statuses(words[2..]))
+}
+
+// Reads the lines that have words on them, and keeps count of all lines.
+type Reader { lines: List<Str>, line_number: Size = 0 }
+
+// Returns no words at the end of the text, which counts as one more line.
+fn Reader.next_words(edit self) -> List<Str> {
+  loop {
+    @line_number += 1
+    line = @lines.get(@line_number - 1) else return []
+    words = line.cut('#').0.words().list()
+    if not words.is_empty() { return words }
+  }
+}
+
+fn Reader.read_replay(edit self) -> Replay {
+  seed = parse_seed(@next_words())
+  track = parse_track(@next_words())
+  lineup = parse_lineup(@next_words())
+  var turns = List<List<Move>>(), fixes = List<List<Fix>>()
+  loop {
+    words = @next_words()
+    match words {
+      [] => return Replay { setup: Setup { seed, track, lineup }, turns, fixes }
+      ["fix", ..] => {
+        if turns.is_empty() { fail Problem.early_fix }
+        fixes.grow_to(turns.size, [])
+        fixes[turns.size - 1].push(parse_fix(words[1..], lineup))
+      }
+      else => turns.push(parse_turn(words, lineup.size))
+    }
+  }
+}
+
+pub fn parse(source: [u8]) -> Replay {
+  text = with_line_feeds(source).utf8_lossy()
+  var reader = Reader { lines: text.lines() }
+  reader.read_replay() catch problem { fail Invalid { line_number: reader.line_number, problem } }
+}
+
+// What `parse` fails with for every source that begins like this, if its first word can't be
+// `seed`. The opening has to go past any byte order mark.
+pub fn problem_in_opening(opening: [u8]) -> Invalid? {
+  text = with_line_feeds(opening).utf8_lossy()
+  var reader = Reader { lines: text.lines() }
+  [word, ..] = reader.next_words() else return none
+  may_go_on = reader.line_number == reader.lines.size
+    and reader.lines[reader.line_number - 1].trim_start() == word
+    and not text.ends_with("\n")
+  if word == "seed" or (may_go_on and "seed".starts_with(word)) { return none }
+  Invalid { line_number: reader.line_number, problem: :no_seed }
+}
