@@ -35,5 +35,23 @@ pub fn move_word(move: Move) -> Str {
   if move == :run { "." } else { move.name }
 }
 
-// `lines` doesn't know the lone CR. CR LF is replaced first, so that it only ends one line.
-fn with_line_feeds(source: [u8]) -> List<u8> { source.replace("\r\n", "\n").replace("\r", "\n") }
+fn move_for(word: [u8]) -> Move? { Move.all.first_where(move => move_word(move) == word) }
+
+// Lines and words are bytes, so that `patch` can keep a comment that's in another encoding.
+
+const line_breaks = ascii_set("\r\n")
+
+// A line ends with LF, CR LF or a lone CR, and the last needn't have an ending.
+fn lines_of(source: [u8]) -> List<[u8]> {
+  var lines = List<[u8]>(), start = 0
+  while start < source.size {
+    end = start + source[start..].find_in_or_end(line_breaks)
+    lines.push(source[start..end])
+    start = end + if source[end..].starts_with("\r\n") { 2 } else { 1 }
+  }
+
+  lines
+}
+
+// The words before any comment.
+fn words_of(line: [u8]) -> ByteWordParts { line.cut('#').0.words() }

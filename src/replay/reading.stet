@@ -26,26 +26,26 @@ pub table Problem | message: Str {
 
 pub data Invalid { line_number: Int, problem: Problem }
 
-fn parse_seed(words: [Str]) -> u32 {
+fn parse_seed(words: [[u8]]) -> u32 {
   ["seed", digits] = words else fail Problem.no_seed
   number = digits.to_u64() else fail Problem.no_seed
   u32.of(number) else fail Problem.no_seed
 }
 
-fn parse_track(words: [Str]) -> Track {
+fn parse_track(words: [[u8]]) -> Track {
   ["track", symbols] = words else fail Problem.no_track
-  squares = symbols.bytes.map(symbol => {
+  squares = symbols.map(symbol => {
     Square.all.first_where(square => square_symbol(square) == symbol) else fail Problem.bad_square
   })
 
   Track.of(squares) else fail Problem.long_track
 }
 
-fn parse_lineup(words: [Str]) -> Lineup {
+fn parse_lineup(words: [[u8]]) -> Lineup {
   ["runners", _, ..] = words else fail Problem.no_runners
   var animals = List<Animal>()
   for name in words[1..] {
-    animal = Animal.from_name(name) else fail Problem.bad_animal
+    animal = Animal.all.first_where(known => known.name == name) else fail Problem.bad_animal
     if animals.has(animal) { fail Problem.same_animal }
     animals.push(animal)
   }
@@ -53,23 +53,21 @@ fn parse_lineup(words: [Str]) -> Lineup {
   Lineup.of(animals) else panic("there's a lane for every animal")
 }
 
-fn parse_turn(words: [Str], lanes: Size) -> List<Move> {
+fn parse_turn(words: [[u8]], lanes: Size) -> List<Move> {
   if words.size != lanes { fail Problem.move_count }
-  words.map(
-    word => Move.all.first_where(move => move_word(move) == word) else fail Problem.bad_move
-  )
+  words.map(word => move_for(word) else fail Problem.bad_move)
 }
 
-fn number_within(digits: Str, low: Int, high: Int) -> Int? {
-  number = try digits.bytes.parse_digits(10)
+fn number_within(digits: [u8], low: Int, high: Int) -> Int? {
+  number = try digits.parse_digits(10)
   if low <= number <= high { number } else { none }
 }
 
-fn parse_statuses(words: [Str]) -> AllowedStatuses {
+fn parse_statuses(words: [[u8]]) -> AllowedStatuses {
   var statuses = [Status {}; 5]
   for group in words.chunks(3) {
     [name, stacks_word, turns_word] = group else fail Problem.bad_effect
-    effect = Effect.from_name(name) else fail Problem.bad_effect
+    effect = Effect.all.first_where(known => known.name == name) else fail Problem.bad_effect
     if statuses[Int(effect)].stacks > 0 { fail Problem.same_effect }
     stacks = number_within(stacks_word, 1, effects.limit(effect)) else fail Problem.bad_stacks
     turns = number_within(turns_word, 1, effects.longest(effect)) else fail Problem.bad_turns
@@ -80,7 +78,7 @@ fn parse_statuses(words: [Str]) -> AllowedStatuses {
 }
 
 // Reads the words after `fix`.
-fn parse_fix(words: [Str], lineup: Lineup) -> Fix {
+fn parse_fix(words: [[u8]], lineup: Lineup) -> Fix {
   [name, digits, ..] = words else fail Problem.bad_fix
   if name == "seed" {
     return :seed(parse_seed(words) catch _ { fail Problem.bad_fix_seed })
@@ -92,14 +90,18 @@ fn parse_fix(words: [Str], lineup: Lineup) -> Fix {
 }
 
 // Reads the lines that have words on them, and keeps count of all lines.
-type Reader { lines: List<Str>, line_number: Size = 0 }
+type Reader { lines: List<[u8]>, line_number: Size = 0 }
+
+fn Reader.new(source: [u8]) -> Reader {
+  Reader { lines: lines_of(source.strip_prefix("\u{feff}") else source) }
+}
 
 // Returns no words at the end of the text, which counts as one more line.
-fn Reader.next_words(edit self) -> List<Str> {
+fn Reader.next_words(edit self) -> List<[u8]> {
   loop {
     @line_number += 1
     line = @lines.get(@line_number - 1) else return []
-    words = line.cut('#').0.words().list()
+    words = words_of(line).list()
     if not words.is_empty() { return words }
   }
 }
@@ -124,20 +126,21 @@ fn Reader.read_replay(edit self) -> Replay {
 }
 
 pub fn parse(source: [u8]) -> Replay {
-  text = with_line_feeds(source).utf8_lossy()
-  var reader = Reader { lines: text.lines() }
+  var reader = Reader(source)
   reader.read_replay() catch problem { fail Invalid { line_number: reader.line_number, problem } }
 }
 
 // What `parse` fails with for every source that begins like this, if its first word can't be
 // `seed`. The opening has to go past any byte order mark.
 pub fn problem_in_opening(opening: [u8]) -> Invalid? {
-  text = with_line_feeds(opening).utf8_lossy()
-  var reader = Reader { lines: text.lines() }
+  var reader = Reader(opening)
   [word, ..] = reader.next_words() else return none
-  may_go_on = reader.line_number == reader.lines.size
-    and reader.lines[reader.line_number - 1].trim_start() == word
-    and not text.ends_with("\n")
-  if word == "seed" or (may_go_on and "seed".starts_with(word)) { return none }
+
+  // The opening may stop partway through the word, so "se" can still turn out to be "seed". It
+  // can't if anything follows: another line, more of the word's own line, or that line's ending.
+  is_on_last_line = reader.line_number == reader.lines.size
+  is_all_of_its_line = reader.lines[reader.line_number - 1].trim_start() == word
+  may_go_on = is_on_last_line and is_all_of_its_line and opening.ends_with(word)
+  if word == "seed" or (may_go_on and "seed".bytes.starts_with(word)) { return none }
   Invalid { line_number: reader.line_number, problem: :no_seed }
 }

@@ -8,12 +8,13 @@ fn fix_line(fix: Fix, lineup: Lineup) -> List<u8> {
   concat(["fix ", fix_text(fix, lineup)])
 }
 
-// In a replay that can be read, this is enough to tell what kind of line it is.
-fn has_first_word(line: [u8], word: Str) -> Bool { line.cut('#').0.words().first() == word.bytes }
+// In a replay that can be read, a line's first word is enough to tell what kind it is.
 
-fn is_fix_line(line: [u8]) -> Bool { has_first_word(line, "fix") }
+fn is_fix_line(line: [u8]) -> Bool { words_of(line).first() == "fix".bytes }
 
-fn is_turn_line(line: [u8]) -> Bool { Move.all.any(move => has_first_word(line, move_word(move))) }
+fn is_turn_line(line: [u8]) -> Bool {
+  words_of(line).first() is some(word) and move_for(word) is not none
+}
 
 fn replace_fix_lines(lines: [[u8]], lineup: Lineup, fixes: [List<Fix>]) -> List<List<u8>> {
   // Only fix lines come or go. The others are kept as they were, in order.
@@ -32,8 +33,7 @@ fn replace_fix_lines(lines: [[u8]], lineup: Lineup, fixes: [List<Fix>]) -> List<
   written
 }
 
-// Gives a replay that can be read these fixes, turn by turn, in place of its own. It works on
-// bytes, so that a comment in another encoding is kept as it was.
+// Gives a replay that can be read these fixes, turn by turn, in place of its own.
 pub fn replace_fixes(source: [u8], lineup: Lineup, fixes: [List<Fix>]) -> List<u8> {
-  replace_fix_lines(with_line_feeds(source).lines(), lineup, fixes).flat_map(line => line + ['\n'])
+  replace_fix_lines(lines_of(source), lineup, fixes).flat_map(line => line + ['\n'])
 }
