@@ -55,7 +55,7 @@ table exit_for(finding: Finding) -> Exit {
   :unreadable                        => :trouble
 }
 
-type Unreadable { message: Text }
+type Unreadable { message: Text, is_refused_early: Bool = false }
 
 fn problem_text(file: cli.FileOrDash, invalid: replay.Invalid) -> Text {
   "{file.text()}:{invalid.line_number}: {invalid.problem.message}"
@@ -64,20 +64,12 @@ fn problem_text(file: cli.FileOrDash, invalid: replay.Invalid) -> Text {
 // A file is refused without being read to its end if this much of it shows that it's no replay.
 const opening_bytes = 64 * 1024
 
-// Reads a command's files. If standard input is refused partway and then named again, it counts as
-// used up, so that the rest of it can't pass for a replay.
-type Inputs { has_left_stdin: Bool = false }
-
-fn Inputs.read_source(edit self, file: cli.FileOrDash) -> List<u8> {
-  is_stdin = file.path() is none
-  if is_stdin and @has_left_stdin { return [] }
-
+fn read_source(file: cli.FileOrDash) -> List<u8> {
   {
     var input = io.reader_or_stdin(file.path())
     if input.fill(opening_bytes) >= opening_bytes
         and replay.problem_in_opening(input.buffered()[..opening_bytes]) is some(invalid) {
-      if is_stdin { @has_left_stdin = true }
-      fail Unreadable { message: problem_text(file, invalid) }
+      fail Unreadable { message: problem_text(file, invalid), is_refused_early: true }
     }
 
     input.read_all()
@@ -86,13 +78,28 @@ fn Inputs.read_source(edit self, file: cli.FileOrDash) -> List<u8> {
   }
 }
 
-fn Inputs.load(edit self, file: cli.FileOrDash) -> Replay {
-  source = @read_source(file)
+fn parse_source(file: cli.FileOrDash, source: [u8]) -> Replay {
   replay.parse(source) catch e { fail Unreadable { message: problem_text(file, e) } }
 }
 
+fn load(file: cli.FileOrDash) -> Replay { parse_source(file, read_source(file)) }
+
 fn complain(message: Str) -> u8 {
   io.report(Exit.trouble.code, "linger: {system.unquoted_line(message)}")
+}
+
+// Reads the files of `check`, which alone can name standard input twice. Once that's been refused
+// early, it counts as used up, so that the rest of it can't pass for a replay.
+type Inputs { has_left_stdin: Bool = false }
+
+fn Inputs.load(edit self, file: cli.FileOrDash) -> Replay {
+  is_stdin = file.path() is none
+  if is_stdin and @has_left_stdin { return parse_source(file, []) }
+
+  load(file) catch e {
+    if is_stdin and e.is_refused_early { @has_left_stdin = true }
+    fail e
+  }
 }
 
 fn check_file(edit inputs: Inputs, file: cli.FileOrDash, is_brief: Bool) -> Finding {
@@ -184,21 +191,20 @@ fn check_files(files: Files, is_brief: Bool) -> u8 {
 }
 
 fn cut_file(file: cli.FileOrDash, keep: Symptom?) -> u8 {
-  claim if any Inputs.load(_, _) returned saved { saved.has_fixes() } {
+  claim if any load(_) returned saved { saved.has_fixes() } {
     succeeds and result == 2 and io.write_stdout never called
   }
 
   // Somebody who's only sent the cut match still learns what `check` says of the whole replay.
   claim before io.write_stdout(out) {
-    any Inputs.load(_, _) returned saved {
+    any load(_) returned saved {
       any playback.play(played) returned turns {
         played == saved and report.gives_verdict(out, turns)
       }
     }
   }
 
-  var inputs = Inputs {}
-  saved = inputs.load(file) catch e { return complain(e.message) }
+  saved = load(file) catch e { return complain(e.message) }
   if saved.has_fixes() {
     return complain("{file.text()}: can't cut a replay that has a fix")
   }
@@ -219,15 +225,14 @@ fn cut_file(file: cli.FileOrDash, keep: Symptom?) -> u8 {
 
 fn patch_file(file: cli.FileOrDash) -> u8 {
   claim if succeeds {
-    if Inputs.read_source failed _ or replay.parse failed _ {
+    if read_source failed _ or replay.parse failed _ {
       result == 2 and io.write_stdout never called
     } else {
       result == 0 and io.printed() is some(out) and patch.was_played_as_one_race(out)
     }
   }
 
-  var inputs = Inputs {}
-  source = inputs.read_source(file) catch e { return complain(e.message) }
+  source = read_source(file) catch e { return complain(e.message) }
   patched = patch.with_needed_fixes(source) catch e { return complain(problem_text(file, e)) }
   io.write_stdout(patched)
   Exit.ok.code
