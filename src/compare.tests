@@ -15,14 +15,14 @@ test "a fourth stack of haste costs a draw" {
   turns = play(matches.fourth_haste)
   expect gravest_symptom(turns) == :draws
   expect first_difference(turns) == 1 and unequal_draws(turns) == [1]
-  expect old_bugs.seen_in(turns[1].older, [:hare]) == [(:hare, :fourth_haste)]
+  expect old_bugs.met_in([turns[1].older], [:hare]) == [(:hare, :fourth_haste)]
 }
 
 test "grip that drifts is a difference, though nobody moves differently" {
   turns =
     play("seed 1\ntrack {".".repeat(200)}\nrunners hare\n{"sprint\n".repeat(20)}{".\n".repeat(5)}")
   expect gravest_symptom(turns) == :state
-  expect old_bugs.seen_in(turns[24].older, [:hare]) == [(:hare, :extra_grip)]
+  expect old_bugs.met_in([turns[24].older], [:hare]) == [(:hare, :extra_grip)]
 }
 
 test "the outcome is the order after the last turn" {
@@ -81,8 +81,8 @@ test "the versions agree until the very turn in which a bug of the old core show
   replay = pattern.replay(60)
   turns = playback.play(replay)
   expect first_difference(turns)
-    == turns.find_where(turn => not old_bugs.seen_in(turn.older, replay.setup.lineup).is_empty())
-  expect turns.all(turn => old_bugs.seen_in(turn.newer, replay.setup.lineup).is_empty())
+    == turns.find_where(turn => not old_bugs.met_in([turn.older], replay.setup.lineup).is_empty())
+  expect turns.all(turn => old_bugs.met_in([turn.newer], replay.setup.lineup).is_empty())
 }
 
 // A pattern repeats itself, and often meets a bug early. These matches are as large as the core
@@ -111,6 +111,6 @@ test "the versions agree through long matches, until a pad gives a fourth stack"
 test "drifting grip is reported at once, though another effect has yet to end" {
   turns = play("seed 14\ntrack {".".repeat(60)}\nrunners hare\nsprint\nsprint\nguard")
   expect first_difference(turns) == 2 and turns.size == 3
-  expect old_bugs.seen_in(turns[2].older, [:hare]) == [(:hare, :extra_grip)]
+  expect old_bugs.met_in([turns[2].older], [:hare]) == [(:hare, :extra_grip)]
   expect turns.all(turn => turn.older.conditions[0].statuses.any(status => status.stacks > 0))
 }

@@ -15,6 +15,10 @@ pub foreign type Races
 pub data Pickup { lane: Lane, effect: Effect }
 pub data Standing { position: Size, place: Size, has_finished: Bool }
 
+pub fn have_all_finished(standings: [Standing]) -> Bool {
+  standings.all(standing => standing.has_finished)
+}
+
 // `seed` is the generator's state, and `draws` counts the random values since the race began.
 // `standings` is in the order of lanes.
 pub data Progress { seed: u32, draws: Size, standings: List<Standing> }

@@ -95,9 +95,9 @@ test "no runner meets a bug in a cut match that it didn't meet in the replay" {
   expect (found is not none) == compare.shows(whole, symptom)
 
   least = found else return
-  met = whole.flat_map(turn => old_bugs.seen_in(turn.older, saved.setup.lineup))
+  met = whole.flat_map(turn => old_bugs.met_in([turn.older], saved.setup.lineup))
   for turn in playback.play(least) {
-    expect old_bugs.seen_in(turn.older, least.setup.lineup).all(bug => met.has(bug))
+    expect old_bugs.met_in([turn.older], least.setup.lineup).all(bug => met.has(bug))
   }
 }
 

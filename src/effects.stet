@@ -3,7 +3,7 @@
 // Saved replays depend on when a random value is drawn, so each draw here matches one in
 // legacy/effects.c, even where its value goes unused.
 
-import ./game { Abilities, Condition, Draw, Effect, Status, Statuses }
+import ./game { Abilities, Condition, Draw, Effect, Status, Statuses, no_effects }
 
 // The most stacks that a runner can have.
 pub table limit(effect: Effect) -> u8 {
@@ -140,7 +140,7 @@ pub proof fn effects_wear_off(runner: Runner) {
 pub fn Runner.new(base: Abilities) -> Runner {
   claim result.base == base and every effect: Effect { not result.has(effect) }
 
-  Runner { base, statuses: [Status {}; 5] }
+  Runner { base, statuses: no_effects }
 }
 
 fn Runner.stacks(self, effect: Effect) -> u8 { @statuses[Int(effect)].stacks }

@@ -94,5 +94,5 @@ test "whatever a runner gains, it's back to its base values seven turns later" (
   }
 
   for _ in 0..7 { runner.end_turn(() => last_draw) }
-  expect runner.condition() == Condition { abilities: hare, statuses: [Status {}; 5] }
+  expect runner.condition() == Condition { abilities: hare, statuses: no_effects }
 }

@@ -32,6 +32,8 @@ pub data Status { stacks: u8 = 0, turns_left: u8 = 0 }
 // One for each Effect, by position.
 pub type Statuses = [Status; 5]
 
+pub const no_effects: Statuses = [Status {}; 5]
+
 // All that the effect rules decide about one runner.
 pub data Condition { abilities: Abilities, statuses: Statuses }
 

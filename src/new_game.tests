@@ -1,5 +1,5 @@
 import ./core { Standing }
-import ./game { Effect, Lane, Position, Square, Status }
+import ./game { Effect, Lane, Position, Square, Status, no_effects }
 
 // A fox and a goat on twelve squares of one kind, after they've run for some turns.
 fn game_after(turns: Size, square: Square = :grass) -> NewGame {
@@ -9,7 +9,7 @@ fn game_after(turns: Size, square: Square = :grass) -> NewGame {
 }
 
 fn runner_fix(lane: Lane, position: Position, effects: [(Effect, u8, u8)] = []) -> Fix {
-  var statuses = [Status {}; 5]
+  var statuses = no_effects
   for (effect, stacks, turns_left) in effects {
     statuses[Int(effect)] = Status { stacks, turns_left }
   }

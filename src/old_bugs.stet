@@ -22,24 +22,7 @@ fn Bug.shows_in(self, condition: Condition, base: Abilities) -> Bool {
   }
 }
 
-pub fn seen_in(frame: Frame, lineup: Lineup) -> List<(Animal, Bug)> {
-  var seen = List<(Animal, Bug)>()
-  for lane, animal in lineup {
-    base = Core.base_abilities(animal)
-    for bug in Bug.all {
-      if bug.shows_in(frame.conditions[lane], base) { seen.push((animal, bug)) }
-    }
-  }
-
-  seen
-}
-
-// The versions differ, and no known bug shows in the turn where they first do.
-pub fn is_unexplained(turns: [Turn], lineup: Lineup) -> Bool {
-  compare.first_difference(turns) is some(at) and seen_in(turns[at].older, lineup).is_empty()
-}
-
-// Each bug that shows in any of the old version's frames.
+// Each bug that shows in any of these frames, lane by lane.
 pub fn met_in(frames: [Frame], lineup: Lineup) -> List<(Animal, Bug)> {
   var bugs = List<(Animal, Bug)>()
   for lane, animal in lineup {
@@ -51,6 +34,11 @@ pub fn met_in(frames: [Frame], lineup: Lineup) -> List<(Animal, Bug)> {
   }
 
   bugs
+}
+
+// The versions differ, and no known bug shows in the turn where they first do.
+pub fn is_unexplained(turns: [Turn], lineup: Lineup) -> Bool {
+  compare.first_difference(turns) is some(at) and met_in([turns[at].older], lineup).is_empty()
 }
 
 // `bugs` has those of every turn, since a later bug may be the one that changes the outcome.

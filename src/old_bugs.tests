@@ -1,9 +1,9 @@
-import ./game { Status }
+import ./game { no_effects }
 
 // A hare's base grip is 25.
 fn has_extra_grip(fatigue: u8, grip: u16) -> Bool {
   base = Core.base_abilities(:hare)
-  var statuses = [Status {}; 5]
+  var statuses = no_effects
   statuses[Int(Effect.fatigue)].stacks = fatigue
   Bug.extra_grip.shows_in(Condition { abilities: Abilities { ..base, grip }, statuses }, base)
 }

@@ -73,7 +73,7 @@ fn needed_fixes(saved: Replay) -> List<List<Fix>> {
     needed.push(fixes)
 
     // The fixes have put each runner on its old square, so both races end in the same turn.
-    if older.progress.standings.all(standing => standing.has_finished) { break }
+    if core.have_all_finished(older.progress.standings) { break }
   }
 
   needed

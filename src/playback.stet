@@ -19,7 +19,7 @@ fn frame_after(take snapshot: Snapshot, earlier_draws: Size) -> Frame {
   }
 }
 
-pub fn Frame.is_over(self) -> Bool { @standings.all(standing => standing.has_finished) }
+pub fn Frame.is_over(self) -> Bool { core.have_all_finished(@standings) }
 
 spec fn is_over_in_both(turn: Turn) -> Bool {
   (every standing in turn.older.standings { standing.has_finished })

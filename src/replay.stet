@@ -6,7 +6,7 @@ import unicode
 import ./effects { AllowedStatuses }
 import ./fix { Fix }
 import ./game {
-  Animal, Effect, Lineup, Move, Setup, Square, Status, Track, max_position, max_track,
+  Animal, Effect, Lineup, Move, Setup, Square, Status, Track, max_position, max_track, no_effects,
 }
 
 // Each turn has a move for each lane. `fixes[at]` follow `turns[at]`, and that list can stop early,

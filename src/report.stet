@@ -87,7 +87,7 @@ fn first_difference_text(turn: Turn, number: Int, lineup: Lineup, suspect: Str) 
   }
 
   var text = "  The first difference is in turn {number}:\n{indented(rows)}"
-  bugs = old_bugs.seen_in(turn.older, lineup)
+  bugs = old_bugs.met_in([turn.older], lineup)
   for (animal, bug) in bugs {
     text += "  The old core gave the {animal.name} {bug_text(bug)}.\n"
   }

@@ -29,7 +29,7 @@ pub fn record(seed: u32) -> Replay {
   setup = Setup { seed, track, lineup: animals }
 
   var old_game = OldGame.start(setup), turns = List<List<Move>>()
-  while not old_game.snapshot().progress.standings.all(standing => standing.has_finished) {
+  while not core.have_all_finished(old_game.snapshot().progress.standings) {
     moves = setup.lineup.map(_ => move_for(rng.below(100)))
     old_game.play(moves)
     turns.push(moves)

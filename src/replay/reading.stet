@@ -64,7 +64,7 @@ fn number_within(digits: [u8], low: Int, high: Int) -> Int? {
 }
 
 fn parse_statuses(words: [[u8]]) -> AllowedStatuses {
-  var statuses = [Status {}; 5]
+  var statuses = no_effects
   for group in words.chunks(3) {
     [name, stacks_word, turns_word] = group else fail Problem.bad_effect
     effect = Effect.all.first_where(known => known.name == name) else fail Problem.bad_effect

@@ -76,14 +76,13 @@ test "a fix belongs to the turn above it, and lists its effects in any order" {
     . .
     """)
 
-  nothing = [Status {}; 5]
-  var statuses = nothing
+  var statuses = no_effects
   statuses[Int(Effect.haste)] = Status { stacks: 3, turns_left: 4 }
   statuses[Int(Effect.stuck)] = Status { stacks: 1, turns_left: 2 }
   expect saved.turns.size == 3 and saved.first_fixed_turn() == 1
   expect saved.fixes_after(0).is_empty() and saved.fixes_after(2).is_empty()
   expect saved.fixes_after(1)
-    == [Fix.runner(1, 999, statuses), :seed(4_294_967_295), :runner(0, 0, nothing)]
+    == [Fix.runner(1, 999, statuses), :seed(4_294_967_295), :runner(0, 0, no_effects)]
 }
 
 test "a fix can't come before the first turn" {
