@@ -1,11 +1,9 @@
 import random
 import ./game { Animal, Effect, Move, Setup, Square, max_track }
-import ./matches { Pattern }
+import ./matches { Pattern, play }
 import ./old_bugs
 import ./playback
 import ./replay { Replay }
-
-fn play(text: Str) -> List<Turn> { playback.play(replay.parse(text)) }
 
 test "a match with no turns is the same" {
   expect gravest_symptom(play("seed 1\ntrack .\nrunners hare")) is none

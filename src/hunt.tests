@@ -1,8 +1,7 @@
 import ./matches
-import ./replay
 
 test "a difference is unexplained only if no known bug shows" {
-  var tally = Tally {}, turns = playback.play(replay.parse(matches.fourth_haste))
+  var tally = Tally {}, turns = matches.play(matches.fourth_haste)
   tally.add(1, turns[..1], [:hare])
   expect not tally.has_differences()
 
@@ -23,7 +22,7 @@ test "a difference is unexplained only if no known bug shows" {
 }
 
 test "a known bug doesn't explain a difference that came before it" {
-  var tally = Tally {}, turns = playback.play(replay.parse(matches.fourth_haste))
+  var tally = Tally {}, turns = matches.play(matches.fourth_haste)
   turns[0].newer.conditions[0].abilities.aim += 1
   tally.add(1, turns, [:hare])
   expect tally.unexplained.count == 1

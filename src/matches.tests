@@ -1,7 +1,10 @@
 // Matches that several modules' tests play.
 
 import ./game { Animal, Move, Setup, Square }
+import ./playback { Turn }
 import ./replay { Replay }
+
+pub fn play(text: Str) -> List<Turn> { playback.play(replay.parse(text)) }
 
 // The hare has three stacks of haste when it lands on a pad in turn 2.
 pub const fourth_haste = """

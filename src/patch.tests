@@ -51,7 +51,5 @@ test "patching changes only fix lines and line endings, and patching again chang
   expect patched.lines().filter(line => not line.starts_with("fix ")).join("\n") == kept.join("\n")
   expect patched.ends_with("\n") and not patched.has('\r')
   expect with_needed_fixes(patched) == patched.bytes
-  for turn in playback.play(replay.parse(patched)) {
-    expect turn.newer.standings == turn.older.standings
-  }
+  for turn in matches.play(patched) { expect turn.newer.standings == turn.older.standings }
 }

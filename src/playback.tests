@@ -1,19 +1,18 @@
 import ./matches { Pattern }
-import ./replay
 
 test "draws are counted turn by turn" {
-  turns = play(replay.parse(matches.fourth_haste))
+  turns = matches.play(matches.fourth_haste)
 
   // A turn draws for the drink, the die and the pad. The new rules refuse the last pad.
   expect turns.map(turn => (turn.older.draws, turn.newer.draws)) == [(3, 3), (3, 2)]
 }
 
 test "moves after the end of the race aren't played" {
-  expect play(replay.parse("seed 1\ntrack ......\nrunners hare\n.\n.\n.\n.")).size == 2
+  expect matches.play("seed 1\ntrack ......\nrunners hare\n.\n.\n.\n.").size == 2
 }
 
 test "a race goes on while either version is still running" {
-  turns = play(replay.parse("seed 1\ntrack {">".repeat(100)}\nrunners hare\n{".\n".repeat(99)}"))
+  turns = matches.play("seed 1\ntrack {">".repeat(100)}\nrunners hare\n{".\n".repeat(99)}")
   expect turns.count(turn => turn.older.is_over()) > 1
   expect turns.count(turn => turn.newer.is_over()) == 1
 }
@@ -39,8 +38,8 @@ test "the start of a match plays the same, whatever was played before it" (
 
 test "a turn's fixes are applied before it's recorded, and only to the new version" {
   start = "seed 7\ntrack {".".repeat(30)}\nrunners fox\n.\n.\n"
-  plain = play(replay.parse(start + "."))
-  fixed = play(replay.parse(start + "fix fox 20 haste 1 1\nfix seed 1\n."))
+  plain = matches.play(start + ".")
+  fixed = matches.play(start + "fix fox 20 haste 1 1\nfix seed 1\n.")
   expect fixed.map(turn => turn.older) == plain.map(turn => turn.older)
   expect fixed[0] == plain[0] and fixed[1].newer.draws == plain[1].newer.draws
 
@@ -50,6 +49,6 @@ test "a turn's fixes are applied before it's recorded, and only to the new versi
 
 test "the race is judged over after the fixes" {
   start = "seed 1\ntrack ......\nrunners hare\n.\n.\n"
-  expect play(replay.parse(start + "fix hare 5\n.\n.")).size == 3
-  expect play(replay.parse(start + ".\nfix hare 5\n.")).size == 2
+  expect matches.play(start + "fix hare 5\n.\n.").size == 3
+  expect matches.play(start + ".\nfix hare 5\n.").size == 2
 }

@@ -1,7 +1,6 @@
 import ./game { Abilities }
 import ./matches { Pattern }
 import ./playback
-import ./replay
 
 test "the report has a row for each turn whose draws differ, and for no other" (pattern: Pattern) {
   saved = pattern.replay(30)
@@ -19,7 +18,7 @@ test "the report has a row for each turn whose draws differ, and for no other" (
 }
 
 test "a difference that the old core's bugs don't explain is laid on the new rules" {
-  var turns = playback.play(replay.parse("seed 1\ntrack {".".repeat(20)}\nrunners toad hare\n. ."))
+  var turns = matches.play("seed 1\ntrack {".".repeat(20)}\nrunners toad hare\n. .")
   turns[0].newer.standings.reverse()
   expect comparison(turns, [:toad, :hare]) == """
     the outcome changes: the runners end in another order
@@ -38,21 +37,21 @@ test "a difference that the old core's bugs don't explain is laid on the new rul
 }
 
 test "the report names the old core's grip bug" {
-  saved = replay.parse("seed 1\ntrack {".".repeat(200)}\nrunners hare\n{"sprint\n".repeat(20)}")
-  expect comparison(playback.play(saved), [:hare])
+  turns = matches.play("seed 1\ntrack {".".repeat(200)}\nrunners hare\n{"sprint\n".repeat(20)}")
+  expect comparison(turns, [:hare])
     .contains("The old core gave the hare back more grip than fatigue took from it.")
 }
 
 test "the report names the first turn that differs, and each runner that met a bug in it" {
-  saved =
-    replay.parse("seed 1\ntrack {">".repeat(100)}\nrunners hare fox\n{"drink drink\n".repeat(5)}")
-  text = comparison(playback.play(saved), saved.setup.lineup)
+  turns =
+    matches.play("seed 1\ntrack {">".repeat(100)}\nrunners hare fox\n{"drink drink\n".repeat(5)}")
+  text = comparison(turns, [:hare, :fox])
   expect text.contains("The first difference is in turn 2:")
   expect text.contains("The old core gave the {each("hare", "fox")} a fourth stack of haste")
 }
 
 test "the report shows every ability and effect that differs, under its own runner" {
-  var turns = playback.play(replay.parse("seed 1\ntrack {".".repeat(20)}\nrunners toad hare\n. ."))
+  var turns = matches.play("seed 1\ntrack {".".repeat(20)}\nrunners toad hare\n. .")
   edit hare = turns[0].newer.conditions[1]
   hare.abilities = Abilities { speed: 1, grip: 2, aim: 3 }
   for at in 0..5 {
@@ -80,7 +79,7 @@ test "the report shows every ability and effect that differs, under its own runn
 }
 
 test "the report ends with the last turn's order, and says who hasn't finished" {
-  var turns = playback.play(replay.parse("seed 1\ntrack ........\nrunners toad hare\n. .\nguard ."))
+  var turns = matches.play("seed 1\ntrack ........\nrunners toad hare\n. .\nguard .")
   turns[0].newer.conditions[0].abilities.aim += 1
   turns[1].newer.standings[0].has_finished = true
   text = comparison(turns, [:toad, :hare])
@@ -95,7 +94,7 @@ test "the report ends with the last turn's order, and says who hasn't finished" 
 
 test "the fixes are only suspected if one came by the turn of the first difference" {
   (fixed, suspect) = each((0, "the fixes"), (1, "the fixes"), (2, "the new rules"))
-  var turns = playback.play(replay.parse("seed 1\ntrack {".".repeat(20)}\nrunners toad\n.\n.\n."))
+  var turns = matches.play("seed 1\ntrack {".".repeat(20)}\nrunners toad\n.\n.\n.")
   turns[1].newer.conditions[0].abilities.aim += 1
   turns[2].newer.standings[0].position += 1
   text = comparison(turns, [:toad], fixed)
@@ -104,7 +103,7 @@ test "the fixes are only suspected if one came by the turn of the first differen
 }
 
 test "a brief line names the first turn whose squares differ, even if they agree again later" {
-  var turns = playback.play(replay.parse("seed 1\ntrack {".".repeat(20)}\nrunners toad\n.\n.\n."))
+  var turns = matches.play("seed 1\ntrack {".".repeat(20)}\nrunners toad\n.\n.\n.")
   turns[0].newer.conditions[0].abilities.aim += 1
   verdict_text = "a runner differs, but the outcome holds"
   expect brief(turns, first_fixed_turn: 0) == "{verdict_text} (patched)\n"
@@ -134,7 +133,7 @@ test "every report names just the turns whose draws differ, whatever else does" 
   swaps: Bool,
   finishes: Bool,
 ) {
-  even = playback.play(replay.parse("seed 1\ntrack {".".repeat(20)}\nrunners toad hare\n. ."))[0]
+  even = matches.play("seed 1\ntrack {".".repeat(20)}\nrunners toad hare\n. .")[0]
 
   // A late turn has four digits, which mustn't be parted by a comma.
   var turns = List.filled(if is_late { 998 } else { 0 }, even), expected = List<Text>()
