@@ -1,17 +1,11 @@
 #!/bin/sh
 # Runs the built program, $PROGRAM, on many matches and on the largest one that the core holds.
 set -eu
-
-# Passes if the command exits with 1, which means that it found a difference.
-differs() {
-  code=0
-  "$@" > out || code=$?
-  [ "$code" = 1 ] || { echo "$*: expected exit code 1, but got $code"; exit 1; }
-}
+. "$(dirname "$0")/helpers.sh"
 
 # Every verdict turns up, and each difference begins with a known bug of the old core.
 # The counts add up to the 600 seeds.
-differs "$PROGRAM" hunt --to 600
+expect_exit 1 "$PROGRAM" hunt --to 600
 diff - out <<'END'
 matches  verdict                                                       first seeds
     437  the same                                                      1 2 3 5 6
@@ -24,7 +18,7 @@ END
 
 # Saved as an archive, the same samples add up to the same totals.
 for seed in $(seq 1 600); do "$PROGRAM" sample "$seed" > "$seed.replay"; done
-differs "$PROGRAM" check --brief ./*.replay
+expect_exit 1 "$PROGRAM" check --brief ./*.replay
 [ "$(wc -l < out)" -eq 601 ]
 [ "$(tail -n 1 out)" = 'checked 600: same 437, outcome holds 82, outcome changes 81, unreadable 0' ]
 
@@ -43,20 +37,20 @@ awk 'BEGIN {
     print ""
   }
 }' > largest
-differs "$PROGRAM" check largest
+expect_exit 1 "$PROGRAM" check largest
 grep -q 'the runners end in another order' out
 
 # The cut match is short, has the same verdict, and can't be cut again.
 "$PROGRAM" cut largest > least
 cat least
 [ "$(grep -c '^ ' least)" -le 20 ]
-differs "$PROGRAM" check least
+expect_exit 1 "$PROGRAM" check least
 grep -q 'the runners end in another order' out
 "$PROGRAM" cut least | diff least -
 
 # Patched, it runs the player's race, and keeps all of its lines.
 "$PROGRAM" patch largest > patched
-differs "$PROGRAM" check patched
+expect_exit 1 "$PROGRAM" check patched
 grep -q 'but the outcome holds' out
 grep -q 'Patched, and the squares agree after every turn' out
 grep -v '^fix ' patched | cmp largest -
@@ -68,6 +62,6 @@ draws_note() {
   "$PROGRAM" check "$1" | awk '$1 == "turn" { printf "%s%s", comma, $2; comma = ", " }'
 }
 
-differs "$PROGRAM" check --brief largest patched
+expect_exit 1 "$PROGRAM" check --brief largest patched
 grep -qx "largest: the outcome changes: the runners end in another order$(draws_note largest)" out
 grep -qx "patched: .*, but the outcome holds (patched)$(draws_note patched)" out

@@ -1,6 +1,7 @@
 #!/bin/sh
 # Gives the built program, $PROGRAM, a large input that isn't a replay. It runs in an empty folder.
 set -eu
+. "$(dirname "$0")/helpers.sh"
 
 # Writes 20 MB with no line ending, and leaves the file "drained" if all of that was read.
 stray() {
@@ -12,10 +13,8 @@ stray() {
 refuses() {
   name=$1
   shift
-  code=0
-  "$PROGRAM" "$@" > out 2> err || code=$?
+  expect_exit 2 "$PROGRAM" "$@"
   wait
-  [ "$code" = 2 ] || { echo "$*: expected exit code 2, but got $code"; exit 1; }
   echo "linger: $name:2: expected \`seed\` and a number from 0 to 4294967295" | diff - err
   [ ! -e drained ] || { echo "$*: it read the whole input"; exit 1; }
 }
