@@ -24,7 +24,7 @@ test "cut prints a smaller replay, which check reports in the same words" with s
   })
 }
 
-// README.md shows this.
+// README.md shows the start of this.
 const cut_of_sample_25 = """
   seed 25
   track .......>...........>.......................................
