@@ -73,7 +73,7 @@ runners  goat   stoat  hare   badger
 #   The first difference is in turn 4:
 ```
 
-**Patch it.** `patch` adds lines called fixes, with which the new rules show the race that the player ran. The old core's bug is still reported, but the outcome now holds.
+**Patch it.** `patch` adds lines called fixes, with which the new rules show the race that the player ran. A full report would still show the old core's bug, but the outcome now holds.
 
 ```console
 $ ./main patch final.replay > patched.replay
@@ -155,7 +155,7 @@ These are proved too:
 - **Playing.** Both versions start from the replay's setup and get its turns in order, until the moves run out or both races are over. Each played turn's fixes reach only the new version, once and in order, and draw no random value.
 - **Verdicts.** A match is called the same exactly when the versions agree after every turn. Otherwise the verdict names its gravest difference.
 - **`check`.** Every file is checked, and the worst one decides the command's code. `--brief` gives the same verdicts, and counts each file under exactly one total.
-- **`cut`.** The cut match was played from the start and showed the difference to keep. It has no change of outcome that the replay doesn't have, and no bug was found for a runner that wasn't found for it there. Taking away any one more turn, runner, move or square was tried, and left a match that no longer stood for the replay. The whole replay's verdict is always printed.
+- **`cut`.** The cut match was played from the start, and showed the difference to keep. The replay has the difference that its verdict names, and each of its changes of outcome. Each bug that's found in it was found in the replay for the same runner, and a known bug explains its first difference exactly when one explains the replay's. Taking away any one more turn, move, square or runner (short of the last) was tried, and broke one of those rules. Whatever `cut` prints gives the whole replay's verdict.
 - **`hunt`.** Each seed is counted exactly once, and the command's code is 1 exactly when a match differs.
 
 One rule is checked on every call. `patch` plays the very text that it's about to print, and crashes unless each runner has the same square, place and finish in both versions after every turn.
